@@ -1,0 +1,21 @@
+# Notes
+
+## Open questions about the spec
+- **What is "total cost"?** The spec doesn't say what a pairing costs, or what it costs to leave a
+  track out. Here a pairing costs its squared distance, and a track with no detection costs just
+  over the squared distance limit. Making as many pairs as possible was rejected: when one part
+  leaves a belt as another arrives, that would pass every identifier along to its neighbor.
+- **What is the distance limit measured from?** Here it's from where the track was predicted to be,
+  and it doesn't grow while the track is hidden.
+- **Are frames evenly spaced, and are points flat?** Both are assumed. Time is counted in frames,
+  and a point has an x and a y.
+
+## Rules that must always hold
+1. A detection joins at most one track, and a track takes at most one detection in a frame.
+2. No pairing exceeds the distance limit.
+3. The pairings in a frame have the lowest total cost.
+4. An identifier is never reused.
+5. A track is announced only after enough hits in its recent frames.
+6. An announced track is reported in every frame until it has been hidden for too long, and then it
+   gets exactly one summary.
+7. A frame that's refused changes nothing.

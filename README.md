@@ -1,0 +1,3 @@
+# blobs
+
+Links unlabeled detections from successive frames into lasting tracks. SPEC.md describes it.

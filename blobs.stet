@@ -1,0 +1,3 @@
+// Links unlabeled detections from successive frames into lasting tracks.
+
+pub module
