@@ -4,6 +4,10 @@
 // Rows are added one at a time, each by the cheapest chain of displacements (a shortest augmenting
 // path). A search only visits the rows that compete with the new one, so the work depends on how
 // crowded the problem is, and a long chain of neighbors doesn't need a square matrix.
+//
+// The search isn't proved. Its answer is checked on every call, and the check is proved.
+
+part assignment_check
 
 // Costs are whole numbers so that comparisons are exact. The limit leaves room to add a few.
 pub type Cost = Int where 0 <= it <= 1 << 58
@@ -31,6 +35,17 @@ type Solver {
 
 // Returns each row's pick. Every offer's column has to be under `column_count`.
 pub fn solve(rows: [Row], column_count: Size) -> List<Offer?> {
+  claim is_allowed(rows, result)
+  claim every other: List<Offer?> {
+    if is_allowed(rows, other) { total_cost(rows, result) <= total_cost(rows, other) }
+  }
+
+  (picks, prices) = find_picks_and_prices(rows, column_count)
+  if not is_certified(rows, picks, prices) { panic("the assignment isn't the cheapest") }
+  picks
+}
+
+fn find_picks_and_prices(rows: [Row], column_count: Size) -> (List<Offer?>, List<Int>) {
   var solver = Solver {
     picks: List<Offer?>.filled(rows.size, none),
     columns: List.filled(column_count, Column {}),
@@ -42,7 +57,7 @@ pub fn solve(rows: [Row], column_count: Size) -> List<Offer?> {
     solver.raise_prices(last_move.total)
   }
 
-  solver.picks
+  (solver.picks, solver.columns.map(column => column.price))
 }
 
 // Finds the cheapest chain that makes room for a new row, by Dijkstra's algorithm. It returns the

@@ -100,3 +100,17 @@ test "it costs the same as the graph library's dense solver" {
 
   expect solved_cost(rows, column_count) == expected
 }
+
+test "the check rejects each kind of wrong answer" {
+  rows = [row_of(9, [(0, 1), (1, 4)]), row_of(9, [(0, 2), (1, 8)])]
+  (first, second) = (rows[0].offers, rows[1].offers)
+  expect is_certified(rows, [first[1], second[0]], [3, 0])
+
+  // No prices can make these look right.
+  prices = [each(-1..10), each(-1..10)]
+  expect not is_certified(rows, [first[0], second[1]], prices)  // It's not the cheapest.
+  expect not is_certified(rows, [none, none], prices)
+  expect not is_certified(rows, [first[0], second[0]], prices)  // A column is picked twice.
+  expect not is_certified(rows, [first[1], first[0]], prices)   // That's another row's offer.
+  expect not is_certified(rows, [first[1]], prices)
+}
