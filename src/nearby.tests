@@ -1,0 +1,54 @@
+import random
+
+fn found_near(points: [Point], center: Point, limit: Limit) -> List<Int> {
+  var found = List<Int>()
+  Nearby.new(points, limit).each_near(center, (index, _) => found.push(index))
+  found.sorted()
+}
+
+// The plain version measures to every point.
+fn measured_near(points: [Point], center: Point, limit: Limit) -> List<Int> {
+  var found = List<Int>()
+  for index, point in points {
+    (dx, dy) = (point.x - center.x, point.y - center.y)
+    if dx * dx + dy * dy <= limit * limit { found.push(index) }
+  }
+
+  found
+}
+
+test "a point exactly at the limit is near, and one just past it isn't" {
+  points = [
+    Point { x: 3.0, y: 4.0 },
+    Point { x: -5.0, y: 0.0 },
+    Point { x: 0.0, y: 5.000001 },
+    Point { x: 4.0, y: 4.0 },
+  ]
+
+  expect found_near(points, Point.zero(), 5.0) == [0, 1]
+  expect found_near([], Point.zero(), 5.0).is_empty()
+}
+
+test "points can be as far apart as floats allow" {
+  (low, high) = (F64.min_value(), F64.max_value())
+  points = [Point { x: low, y: high }, Point { x: high, y: low }, Point.zero()]
+  for index, point in points {
+    expect found_near(points, point, each(1e-100, 1e100)) == [index]
+  }
+}
+
+// Tenths on a small lattice give repeated points, and distances that round to either side of the
+// limit. A width or a height of 1 puts all of the points in a line.
+test "it finds the same points as measuring to all of them" {
+  var rng = random.new(each(0..5))
+  (width, height) = each((30, 30), (1, 200), (200, 1))
+  points = List.filled_by(150, _ => {
+    Point { x: F64(rng.below(width) - 9) / 10.0, y: F64(rng.below(height) - 9) / 10.0 }
+  })
+
+  limit = each(0.05, 0.3, 0.5, 40.0)
+  for point in points {
+    center = point + Point { x: 0.0, y: 0.1 }
+    expect found_near(points, center, limit) == measured_near(points, center, limit)
+  }
+}

@@ -1,0 +1,18 @@
+// Points in a plane, and the distance between them.
+
+import vectors
+
+// A position, or the difference between two.
+pub type Point = vectors.Vec2<F64>
+
+// A distance limit. The range keeps its square well inside what a float can hold.
+pub type Limit = F64 where 1e-100 <= it <= 1e100
+
+pub fn is_finite(point: Point) -> Bool { point.x.is_finite() and point.y.is_finite() }
+
+pub fn squared_distance(a: Point, b: Point) -> F64 { (a - b).length_squared() }
+
+// What "within the distance limit" means in the claims.
+pub spec fn is_within(a: Point, b: Point, limit: F64) -> Bool {
+  (a.x - b.x) * (a.x - b.x) + (a.y - b.y) * (a.y - b.y) <= limit * limit
+}
