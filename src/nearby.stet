@@ -3,7 +3,7 @@
 // The points are cut into upright strips, each at most that distance wide and sorted by y. Unlike a
 // grid, that needs no arithmetic that could overflow for points that are far apart.
 
-import ./point { Limit, Point, squared_distance }
+import ./point { Limit, Point, is_within, squared_distance }
 
 // `index` is the point's position in the list that was given.
 data Entry { point: Point, index: Size }
@@ -11,15 +11,28 @@ data Entry { point: Point, index: Size }
 // The entries in `start..end`, whose least x is `left` and whose greatest is `right`.
 data Strip { left: F64, right: F64, start: Size, end: Size }
 
-pub type Nearby { limit: Limit, entries: List<Entry>, strips: List<Strip> }
+pub type Nearby {
+  pub readonly points: [Point],
+  pub readonly limit: Limit,
+  entries: List<Entry>,
+  strips: List<Strip>,
+}
+  claim every entry in @entries { entry.is_from(@points) }
+
+spec fn Entry.is_from(self, points: [Point]) -> Bool {
+  @index < points.size and identical(@point, points[@index])
+}
 
 // The points have to be finite.
 pub fn Nearby.new(points: [Point], limit: Limit) -> Nearby {
+  claim identical(result.points, points) and identical(result.limit, limit)
+
   var entries = List.filled_by(points.size, index => Entry { point: points[index], index })
   entries.sort_by(entry => entry.point.x)
 
   var strips = List<Strip>(), start = 0
   while start < entries.size {
+    invariant every entry in entries { entry.is_from(points) }
     decreases entries.size - start
 
     left = entries[start].point.x
@@ -30,7 +43,7 @@ pub fn Nearby.new(points: [Point], limit: Limit) -> Nearby {
     start = end
   }
 
-  Nearby { limit, entries, strips }
+  Nearby { points, limit, entries, strips }
 }
 
 // Calls `visit` with the index and the squared distance of each point that's within the limit.

@@ -1,0 +1,71 @@
+// Decides which detection each track takes in one frame.
+
+import ./assignment { Cost, Offer, Row }
+import ./nearby { Nearby }
+import ./point { Limit, Point, is_within, squared_distance }
+
+// The solver's costs are whole numbers, and this is the cost of a pairing at the distance limit.
+const full_cost = 1 << 56
+
+// Returns the index in `points` that each prediction is paired with, if any. A pairing costs its
+// squared distance, and a prediction with none costs just over the squared limit. The points have
+// to be finite.
+pub fn pair(predictions: [Point], points: [Point], limit: Limit) -> List<Size?> {
+  claim result.size == predictions.size
+  claim every at, pick in result {
+    if pick is some(index) { is_in_reach(index, predictions[at], points, limit) }
+  }
+
+  claim every j in 0..result.size {
+    every i in 0..j { result[i] is none or result[i] != result[j] }
+  }
+
+  nearby = Nearby.new(points, limit)
+  unit = cost_unit(predictions, points, limit)
+  rows = predictions.map(predicted => {
+    Row { offers: offers_for(predicted, nearby, unit), skip_cost: full_cost + 1 }
+  })
+
+  assignment.solve(rows, points.size).map(pick => pick?.column)
+}
+
+fn offers_for(predicted: Point, nearby: Nearby, unit: F64) -> List<Offer> {
+  claim every offer in result {
+    is_in_reach(offer.column, predicted, nearby.points, nearby.limit)
+  }
+
+  var offers = List<Offer>()
+  nearby.each_near(predicted, (column, squared) => {
+    invariant every offer in offers {
+      is_in_reach(offer.column, predicted, nearby.points, nearby.limit)
+    }
+
+    offers.push(Offer { column, cost: to_cost(squared / unit) })
+  })
+
+  offers
+}
+
+pub spec fn is_in_reach(index: Size, predicted: Point, points: [Point], limit: F64) -> Bool {
+  index < points.size and is_within(predicted, points[index], limit)
+}
+
+// Returns the squared distance that costs `full_cost`. That's the squared limit, unless the limit
+// dwarfs the whole scene, which would round every cost to 0. A unit that's more than all of the
+// pairings could add up to then leads to the same choices, and keeps the detail.
+fn cost_unit(predictions: [Point], points: [Point], limit: Limit) -> F64 {
+  scene = predictions + points
+  var low = scene.first() else return limit * limit
+  var high = low
+  for point in scene {
+    low = Point { x: min(low.x, point.x), y: min(low.y, point.y) }
+    high = Point { x: max(high.x, point.x), y: max(high.y, point.y) }
+  }
+
+  longest = max(squared_distance(low, high), F64.smallest_normal())
+  min(limit * limit, longest * F64(predictions.size + 1))
+}
+
+fn to_cost(fraction: F64) -> Cost {
+  (fraction * F64(full_cost)).to_int(0, full_cost) else panic("no pairing is longer than the unit")
+}
