@@ -1,0 +1,57 @@
+import random
+
+fn at(x: F64) -> Point { Point { x, y: -2.0 * x } }
+
+fn is_close(a: Point, b: Point) -> Bool { (a - b).length() < 1e-6 }
+
+// The plain version fits a line to all of the (frame, x) samples at once, and returns its value at
+// the last sample and its slope.
+fn fitted_line(samples: [(F64, F64)], smoothing: F64) -> (F64, F64) {
+  now = samples[samples.size - 1].0
+  var sum = 0.0, sum_t = 0.0, sum_tt = 0.0, sum_x = 0.0, sum_tx = 0.0
+  for index, (frame, x) in samples {
+    (weight, t) = (smoothing.powi(samples.size - 1 - index), frame - now)
+    sum += weight
+    sum_t += weight * t
+    sum_tt += weight * t * t
+    sum_x += weight * x
+    sum_tx += weight * t * x
+  }
+
+  slope = (sum * sum_tx - sum_t * sum_x) / (sum * sum_tt - sum_t * sum_t)
+  ((sum_x - slope * sum_t) / sum, slope)
+}
+
+test "a steady speed is known from the second detection, even after a gap" {
+  var motion = Motion.new(at(0.0), at(each(0.0, 7.0)))
+  motion.coast()
+  motion.follow(at(6.0), each(0.0, 0.5, 1.0))
+  expect is_close(motion.position, at(6.0)) and is_close(motion.velocity, at(3.0))
+
+  motion.coast()
+  expect is_close(motion.prediction(), at(12.0))
+}
+
+test "with no smoothing, it goes through the last two detections" {
+  var motion = Motion.new(at(0.0), Point.zero())
+  for x in [5.0, -3.0, 4.0] { motion.follow(at(x), 0.0) }
+  expect is_close(motion.position, at(4.0)) and is_close(motion.velocity, at(7.0))
+}
+
+test "it agrees with a weighted least-squares line" (seed: Int) {
+  smoothing = each(0.1, 0.5, 0.9, 1.0)
+  var rng = random.new(seed), motion = Motion.new(at(0.0), at(rng.normal()))
+  var samples: List<(F64, F64)> = [(0.0, 0.0)]
+  for frame in 1..30 {
+    if rng.chance(0.4) {
+      motion.coast()
+      continue
+    }
+
+    x = 10.0 * rng.normal()
+    motion.follow(at(x), smoothing)
+    samples.push((F64(frame), x))
+    (position, velocity) = fitted_line(samples, smoothing)
+    expect is_close(motion.position, at(position)) and is_close(motion.velocity, at(velocity))
+  }
+}
