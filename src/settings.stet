@@ -1,0 +1,51 @@
+// The choices that a user makes about a tracker.
+
+import ./motion { Smoothing }
+import ./point { Limit, Point }
+
+// Distances are in the points' own units, and times are in frames.
+pub data Settings {
+  // The farthest that a detection can be from a track's predicted position and still join it.
+  max_distance: F64,
+
+  // A track is announced once it has been detected in `min_hits` of its last `recent_frames`.
+  min_hits: Int = 3,
+  recent_frames: Int = 5,
+
+  // How many frames in a row a track can go undetected. It ends if it misses one more.
+  max_hidden_frames: Int = 5,
+
+  // From 0, which follows the detections exactly, to 1, which fits one straight line to them all.
+  smoothing: F64 = 0.5,
+
+  // How a track is assumed to move until its second detection, such as at the speed of a belt.
+  initial_velocity: Point = Point { x: 0.0, y: 0.0 },
+}
+
+// Names the setting that's out of range.
+pub table BadSetting | rule: Str {
+  max_distance       | "from 1e-100 to 1e100"
+  min_hits           | "at least 1"
+  recent_frames      | "at least min_hits"
+  max_hidden_frames  | "at least 0"
+  smoothing          | "from 0 to 1"
+  initial_velocity   | "from -1e100 to 1e100 on each axis"
+}
+
+pub BadSetting is Shown {
+  fn text(self) -> Text { "{@name} has to be {@rule}" }
+}
+
+// The limits on distance and velocity keep every position finite, wherever the points are.
+pub fn Settings.problem(self) -> BadSetting? {
+  if Limit.of(@max_distance) is none { return :max_distance }
+  if @min_hits < 1 { return :min_hits }
+  if @recent_frames < @min_hits { return :recent_frames }
+  if @max_hidden_frames < 0 { return :max_hidden_frames }
+  if Smoothing.of(@smoothing) is none { return :smoothing }
+  if not (@initial_velocity.x.abs() <= 1e100 and @initial_velocity.y.abs() <= 1e100) {
+    return :initial_velocity
+  }
+
+  none
+}

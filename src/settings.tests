@@ -1,0 +1,30 @@
+const usual = Settings { max_distance: 10.0 }
+
+test "settings at the ends of their ranges are accepted" {
+  settings = Settings {
+    max_distance: each(1e-100, 1e100),
+    min_hits: 1,
+    recent_frames: each(1, Int.max_value()),
+    max_hidden_frames: each(0, Int.max_value()),
+    smoothing: each(0.0, 1.0),
+    initial_velocity: Point { x: -1e100, y: 1e100 },
+  }
+
+  expect settings.problem() is none and usual.problem() is none
+}
+
+test "a count that's out of range is named" {
+  expect Settings { ..usual, min_hits: 0 }.problem() == :min_hits
+  expect Settings { ..usual, min_hits: 6 }.problem() == :recent_frames
+  expect Settings { ..usual, max_hidden_frames: -1 }.problem() == :max_hidden_frames
+}
+
+test "a float that's out of range, or isn't a number, is named" {
+  bad = each(F64.nan(), F64.infinity(), 1e101, -1e101)
+  expect Settings { max_distance: each(bad, 0.0, -1.0) }.problem() == :max_distance
+  expect Settings { ..usual, smoothing: each(bad, -0.1, 1.1) }.problem() == :smoothing
+  initial_velocity = each(Point { x: bad, y: 0.0 }, Point { x: 0.0, y: bad })
+  expect Settings { ..usual, initial_velocity }.problem() == :initial_velocity
+}
+
+expect "{BadSetting.recent_frames}" == "recent_frames has to be at least min_hits"
