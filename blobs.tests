@@ -1,0 +1,102 @@
+const usual = Settings { max_distance: 10.0 }
+const eager = Settings { max_distance: 10.0, min_hits: 1 }
+
+fn on_line(xs: [F64]) -> List<Point> { xs.map(x => Point { x, y: 0.0 }) }
+
+// Each track's identifier, and the index of the point that it took.
+fn Frame.pairs(self) -> List<(Int, Size?)> {
+  @tracks.map(track => (Int(track.id), track.detection))
+}
+
+// Shows a tracker one still blob, in each frame that's marked with an x. It returns a character for
+// each frame: the track's identifier if it took the point, h if it's hidden, or else a dot.
+fn timeline(settings: Settings, marks: Str) -> Text {
+  var tracker = Tracker.new(settings), shown = ""
+  for mark in marks.bytes {
+    frame = tracker.update(if mark == 'x' { on_line([0.0]) } else { [] })
+    shown.add(match frame.tracks {
+      [] => "."
+      [track] => if track.detection is none { "h" } else { "{track.id}" }
+      else => "?"
+    })
+  }
+
+  shown
+}
+
+test "a track is announced after three hits in five frames" {
+  expect timeline(usual, "xxxx") == "..11"
+  expect timeline(usual, "x.x.x") == "....1"
+  expect timeline(usual, "xx..x") == "....1"
+  expect timeline(usual, "x..x.xx") == "......1"
+  expect timeline(usual, "xx...xxx") == ".......1"
+  expect timeline(usual, "x..x..x..x..x") == "............."
+}
+
+test "hits can be counted over any number of frames" {
+  settings = Settings { ..usual, min_hits: 2, recent_frames: 100, max_hidden_frames: 200 }
+  expect timeline(settings, "x" + ".".repeat(98) + "x").ends_with(".1")
+  expect timeline(settings, "x" + ".".repeat(99) + "x").ends_with("..")
+}
+
+test "a hidden track lasts for its limit, and its identifier isn't used again" {
+  expect timeline(Settings { ..eager, max_hidden_frames: 2 }, "x..x...x") == "1hh1hh.2"
+  expect timeline(Settings { ..eager, max_hidden_frames: 0 }, "xx.x.x") == "11.2.3"
+  expect timeline(Settings { ..usual, max_hidden_frames: 0 }, "xx.xxx") == ".....1"
+}
+
+test "a track is new in just the frame that announces it" {
+  var tracker = Tracker.new(usual)
+  frames = List.filled_by(4, _ => tracker.update(on_line([0.0])))
+  expect frames.map(frame => frame.tracks.count(track => track.is_new)) == [0, 0, 1, 0]
+  expect frames.map(frame => Int(frame.number)) == [0, 1, 2, 3]
+}
+
+test "identifiers follow the blobs, whatever order the points come in" {
+  var tracker = Tracker.new(eager)
+  expect tracker.update(on_line([0.0, 50.0])).pairs() == [(1, 0), (2, 1)]
+  expect tracker.update(on_line([90.0, 51.0, 1.0])).pairs() == [(1, 2), (2, 1), (3, 0)]
+}
+
+test "two blobs keep their identifiers as they pass through each other" {
+  var tracker = Tracker.new(eager)
+  for step in 0..10 {
+    moved = 4.0 * F64(step)
+    expect tracker.update(on_line([moved, 34.0 - moved])).pairs() == [(1, 0), (2, 1)]
+  }
+}
+
+test "a hidden track coasts, and is found where it should be" {
+  var tracker = Tracker.new(eager)
+  for x in [0.0, 8.0] { _ = tracker.update(on_line([x])) }
+  _ = tracker.update([])
+  hidden = tracker.update([]).tracks[0]
+  expect hidden.hidden_frames == 2 and hidden.position.x.is_near(24.0, 1e-9)
+  expect hidden.velocity.x.is_near(8.0, 1e-9)
+  expect tracker.update(on_line([8.0, 32.0])).pairs() == [(1, 1), (2, 0)]
+}
+
+test "a jump past the limit starts another track" {
+  var tracker = Tracker.new(eager)
+  _ = tracker.update(on_line([0.0]))
+  expect tracker.update(on_line([10.5])).pairs() == [(1, none), (2, 0)]
+}
+
+test "a belt can move farther in a frame than the limit" {
+  var tracker = Tracker.new(Settings { ..eager, initial_velocity: Point { x: 30.0, y: 0.0 } })
+  _ = tracker.update(on_line([0.0, 28.0]))
+  expect tracker.update(on_line([31.0, 59.0])).pairs() == [(1, 0), (2, 1)]
+}
+
+test "a frame with a bad point is refused, and changes nothing" {
+  var tracker = Tracker.new(eager)
+  _ = tracker.update(on_line([0.0]))
+  before = copy tracker
+  bad = each(F64.nan(), F64.infinity(), -F64.infinity())
+  points = [Point.zero(), each(Point { x: bad, y: 0.0 }, Point { x: 0.0, y: bad })]
+  expect tracker.update(points) fails BadPoint { index: 1 }
+  expect tracker == before
+}
+
+expect Tracker.new(Settings { max_distance: 0.0 }) fails :max_distance
+expect "{BadPoint { index: 4 }}" == "point 4 isn't finite"

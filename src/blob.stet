@@ -1,0 +1,52 @@
+// The life of one track: when it has earned an identifier, and when it's gone.
+
+import ./motion { Motion }
+import ./point { Point }
+import ./settings { Settings }
+
+// A tracker numbers its tracks from 1, in the order that it announces them.
+pub type Id = Int where it >= 1
+
+// All that a tracker knows about one blob. It's tentative until it has an `id`, and until then
+// `recent_hits` lists the recent frames in which it was detected. `detection` is its point's index
+// in the latest frame.
+pub type Blob {
+  pub readonly id: Id? = none,
+  pub readonly recent_hits: List<Size>,
+  pub readonly detection: Size?,
+  pub readonly hidden_frames: Size = 0,
+  pub readonly motion: Motion,
+}
+
+pub fn Blob.new(frame: Size, detection: Size, point: Point, settings: Settings) -> Blob {
+  Blob { recent_hits: [frame], detection, motion: Motion.new(point, settings.initial_velocity) }
+}
+
+pub fn Blob.hit(edit self, frame: Size, detection: Size, point: Point, settings: Settings) {
+  @detection = detection
+  @hidden_frames = 0
+  @motion.follow(point, settings.smoothing)
+  if @id is none {
+    @recent_hits.retain(hit => frame - hit < settings.recent_frames)
+    @recent_hits.push(frame)
+  }
+}
+
+pub fn Blob.miss(edit self) {
+  @detection = none
+  @hidden_frames += 1
+  @motion.coast()
+}
+
+pub fn Blob.is_ready(self, settings: Settings) -> Bool {
+  @id is none and @detection is not none and @recent_hits.size >= settings.min_hits
+}
+
+pub fn Blob.announce(edit self, id: Id) { @id = id }
+
+// A tentative blob is also dropped once its gap is too long for any of its hits to count toward
+// announcing it, so that noise doesn't linger and take other blobs' detections.
+pub fn Blob.is_gone(self, settings: Settings) -> Bool {
+  @hidden_frames > settings.max_hidden_frames
+    or (@id is none and @hidden_frames > settings.recent_frames - settings.min_hits)
+}
