@@ -6,11 +6,13 @@
 pub module
 
 import ./src/blob { Blob }
+import ./src/history
 import ./src/pairing
 import ./src/point
 import ./src/settings
 
 pub type BadSetting = settings.BadSetting
+pub type History = history.History
 pub type Id = blob.Id
 pub type Point = point.Point
 pub type Settings = settings.Settings
@@ -35,8 +37,11 @@ pub data Track {
   velocity: Point,
 }
 
+// An announced track that has ended.
+pub data Summary { id: Id, history: History }
+
 // What a tracker made of one frame. Frames are numbered from 0, and the oldest track comes first.
-pub data Frame { number: Size, tracks: List<Track> }
+pub data Frame { number: Size, tracks: List<Track>, ended: List<Summary> }
 
 // The point at this index has a coordinate that's infinite or isn't a number.
 pub data BadPoint { index: Size }
@@ -66,12 +71,20 @@ pub fn Tracker.update(edit self, points: [Point]) -> Frame fails BadPoint {
   predictions = @blobs.map(blob => blob.motion.prediction())
   picks = pairing.pair(predictions, points, @settings.max_distance)
   @advance_blobs(picks, points)
-  @blobs.retain(blob => not blob.is_gone(@settings))
+  ended = @remove_gone_blobs()
   @start_blobs(picks, points)
   @announce_blobs()
   @frame_count += 1
 
-  Frame { number, tracks: @blobs.filter_map(blob => track_of(blob, first_new_id)) }
+  Frame { number, tracks: @blobs.filter_map(blob => track_of(blob, first_new_id)), ended }
+}
+
+// Ends every track, as at the end of a recording, and returns the summaries of those that were
+// announced. The tracker can be used again, and carries on numbering its frames and its tracks.
+pub fn Tracker.finish(edit self) -> List<Summary> {
+  ended = @blobs.filter_map(summary_of)
+  @blobs.clear()
+  ended
 }
 
 fn Tracker.advance_blobs(edit self, picks: [Size?], points: [Point]) {
@@ -82,6 +95,12 @@ fn Tracker.advance_blobs(edit self, picks: [Size?], points: [Point]) {
       blob.miss()
     }
   }
+}
+
+fn Tracker.remove_gone_blobs(edit self) -> List<Summary> {
+  ended = @blobs.filter(blob => blob.is_gone(@settings)).filter_map(summary_of)
+  @blobs.retain(blob => not blob.is_gone(@settings))
+  ended
 }
 
 // Each point that no blob took starts a tentative one.
@@ -118,3 +137,5 @@ fn track_of(blob: Blob, first_new_id: Id) -> Track? {
     velocity: blob.motion.velocity,
   }
 }
+
+fn summary_of(blob: Blob) -> Summary? { Summary { id: try blob.id, history: blob.history } }

@@ -88,6 +88,40 @@ test "a belt can move farther in a frame than the limit" {
   expect tracker.update(on_line([31.0, 59.0])).pairs() == [(1, 0), (2, 1)]
 }
 
+test "a summary comes once, and runs from the first detection to the last" {
+  var tracker = Tracker.new(Settings { ..usual, max_hidden_frames: 1, smoothing: 0.0 })
+  frames: List<List<F64>> = [[], [1.0], [4.0], [], [10.0], [8.0], []]
+  for xs in frames { expect tracker.update(on_line(xs)).ended.is_empty() }
+
+  history = History {
+    first_frame: 1,
+    last_frame: 5,
+    hits: 4,
+    first_position: Point { x: 1.0, y: 0.0 },
+    last_position: Point { x: 8.0, y: 0.0 },
+    path_length: 11.0,
+  }
+
+  expect tracker.update([]) == Frame { number: 7, tracks: [], ended: [Summary { id: 1, history }] }
+  expect tracker.update([]).ended.is_empty() and tracker.finish().is_empty()
+}
+
+test "a blob that was never announced gets no summary" {
+  var tracker = Tracker.new(usual)
+  _ = tracker.update(on_line([0.0]))
+  for _ in 0..each(0, 10) { expect tracker.update([]).ended.is_empty() }
+  expect tracker.finish().is_empty()
+}
+
+test "finishing ends every track, and later ones get new identifiers" {
+  var tracker = Tracker.new(eager)
+  _ = tracker.update(on_line([0.0, 50.0]))
+  _ = tracker.update(on_line([0.0]))
+  expect tracker.finish().map(summary => Int(summary.id)) == [1, 2]
+  expect tracker.finish().is_empty()
+  expect tracker.update(on_line([0.0])).pairs() == [(3, 0)]
+}
+
 test "a frame with a bad point is refused, and changes nothing" {
   var tracker = Tracker.new(eager)
   _ = tracker.update(on_line([0.0]))

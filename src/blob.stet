@@ -1,5 +1,6 @@
 // The life of one track: when it has earned an identifier, and when it's gone.
 
+import ./history { History }
 import ./motion { Motion }
 import ./point { Point }
 import ./settings { Settings }
@@ -16,16 +17,23 @@ pub type Blob {
   pub readonly detection: Size?,
   pub readonly hidden_frames: Size = 0,
   pub readonly motion: Motion,
+  pub readonly history: History,
 }
 
 pub fn Blob.new(frame: Size, detection: Size, point: Point, settings: Settings) -> Blob {
-  Blob { recent_hits: [frame], detection, motion: Motion.new(point, settings.initial_velocity) }
+  Blob {
+    recent_hits: [frame],
+    detection,
+    motion: Motion.new(point, settings.initial_velocity),
+    history: history.start(frame, point),
+  }
 }
 
 pub fn Blob.hit(edit self, frame: Size, detection: Size, point: Point, settings: Settings) {
   @detection = detection
   @hidden_frames = 0
   @motion.follow(point, settings.smoothing)
+  history.add_hit(edit @history, frame, @motion.position)
   if @id is none {
     @recent_hits.retain(hit => frame - hit < settings.recent_frames)
     @recent_hits.push(frame)
