@@ -2,9 +2,10 @@
 
 ## Open questions about the spec
 - **What is "total cost"?** The spec doesn't say what a pairing costs, or what it costs to leave a
-  track out. Here a pairing costs its squared distance, and a track with no detection costs just
-  over the squared distance limit. Making as many pairs as possible was rejected: when one part
-  leaves a belt as another arrives, that would pass every identifier along to its neighbor.
+  track out. Here a pairing costs its squared distance. A tentative track with no detection costs just
+  over the squared distance limit, and an announced one costs twice that. Making as many pairs as
+  possible was rejected: when one part leaves a belt as another arrives, that would pass every
+  identifier along to its neighbor.
 - **What is the distance limit measured from?** Here it's from where the track was predicted to be,
   and it doesn't grow while the track is hidden.
 - **Are frames evenly spaced, and are points flat?** Both are assumed. Time is counted in frames,

@@ -7,7 +7,7 @@ pub module
 
 import ./src/blob { Blob }
 import ./src/history
-import ./src/pairing
+import ./src/pairing { Prediction }
 import ./src/point
 import ./src/settings
 
@@ -68,8 +68,7 @@ pub fn Tracker.update(edit self, points: [Point]) -> Frame fails BadPoint {
 
   number = @frame_count
   first_new_id = @next_id
-  predictions = @blobs.map(blob => blob.motion.prediction())
-  picks = pairing.pair(predictions, points, @settings.max_distance)
+  picks = pairing.pair(@blobs.map(prediction_of), points, @settings.max_distance)
   @advance_blobs(picks, points)
   ended = @remove_gone_blobs()
   @start_blobs(picks, points)
@@ -124,6 +123,10 @@ fn Tracker.announce_blobs(edit self) {
       @next_id += 1
     }
   }
+}
+
+fn prediction_of(blob: Blob) -> Prediction {
+  Prediction { position: blob.motion.prediction(), is_announced: blob.id is not none }
 }
 
 fn track_of(blob: Blob, first_new_id: Id) -> Track? {

@@ -7,13 +7,15 @@ import ./point { Limit, Point, is_within, squared_distance }
 // The solver's costs are whole numbers, and this is the cost of a pairing at the distance limit.
 const full_cost = 1 << 56
 
-// Returns the index in `points` that each prediction is paired with, if any. A pairing costs its
-// squared distance, and a prediction with none costs just over the squared limit. The points have
-// to be finite.
-pub fn pair(predictions: [Point], points: [Point], limit: Limit) -> List<Size?> {
+// Where a track is expected in this frame.
+pub data Prediction { position: Point, is_announced: Bool }
+
+// Returns the index in `points` that each prediction is paired with, if any, at the lowest total
+// cost. A pairing costs its squared distance. The points have to be finite.
+pub fn pair(predictions: [Prediction], points: [Point], limit: Limit) -> List<Size?> {
   claim result.size == predictions.size
   claim every at, pick in result {
-    if pick is some(index) { is_in_reach(index, predictions[at], points, limit) }
+    if pick is some(index) { is_in_reach(index, predictions[at].position, points, limit) }
   }
 
   claim every j in 0..result.size {
@@ -23,10 +25,16 @@ pub fn pair(predictions: [Point], points: [Point], limit: Limit) -> List<Size?> 
   nearby = Nearby.new(points, limit)
   unit = cost_unit(predictions, points, limit)
   rows = predictions.map(predicted => {
-    Row { offers: offers_for(predicted, nearby, unit), skip_cost: full_cost + 1 }
+    Row { offers: offers_for(predicted.position, nearby, unit), skip_cost: miss_cost(predicted) }
   })
 
   assignment.solve(rows, points.size).map(pick => pick?.column)
+}
+
+// Going without a detection costs more than any pairing. It costs an announced track twice as much,
+// or else a stray detection beside a blob would start a track that competes for its identity.
+fn miss_cost(predicted: Prediction) -> Cost {
+  if predicted.is_announced { 2 * (full_cost + 1) } else { full_cost + 1 }
 }
 
 fn offers_for(predicted: Point, nearby: Nearby, unit: F64) -> List<Offer> {
@@ -53,8 +61,8 @@ pub spec fn is_in_reach(index: Size, predicted: Point, points: [Point], limit: F
 // Returns the squared distance that costs `full_cost`. That's the squared limit, unless the limit
 // dwarfs the whole scene, which would round every cost to 0. A unit that's more than all of the
 // pairings could add up to then leads to the same choices, and keeps the detail.
-fn cost_unit(predictions: [Point], points: [Point], limit: Limit) -> F64 {
-  scene = predictions + points
+fn cost_unit(predictions: [Prediction], points: [Point], limit: Limit) -> F64 {
+  scene = predictions.map(predicted => predicted.position) + points
   var low = scene.first() else return limit * limit
   var high = low
   for point in scene {
