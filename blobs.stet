@@ -7,7 +7,7 @@ pub module
 
 import ./src/blob { Blob }
 import ./src/history
-import ./src/pairing { Prediction }
+import ./src/lifecycle { has_distinct_ids, has_id }
 import ./src/point
 import ./src/settings
 
@@ -50,12 +50,15 @@ pub BadPoint is Shown {
   fn text(self) -> Text { "point {@index} isn't finite" }
 }
 
+// Every identifier under `next_id` has been given out, and no other has.
 pub type Tracker {
   pub readonly settings: Settings,
   pub readonly frame_count: Size = 0,
-  next_id: Id = 1,
+  pub readonly next_id: Id = 1,
   blobs: List<Blob> = [],
 }
+  claim has_distinct_ids(@blobs, @next_id)
+  claim every pub method { @next_id >= old @next_id }
 
 pub fn Tracker.new(settings: Settings) -> Tracker fails BadSetting {
   if settings.problem() is some(problem) { fail problem }
@@ -64,15 +67,31 @@ pub fn Tracker.new(settings: Settings) -> Tracker fails BadSetting {
 
 // Takes the next frame's detections, in any order. Call it for every frame, even an empty one.
 pub fn Tracker.update(edit self, points: [Point]) -> Frame fails BadPoint {
+  // A frame is refused just if it has a bad point, and then nothing changes.
+  claim fails == any each in points { not each.x.is_finite() or not each.y.is_finite() }
+  claim if fails { identical(self, old self) }
+
+  // No detection joins two tracks, and no track is reported twice, so none takes two detections.
+  claim if succeeds {
+    every j in 0..result.tracks.size {
+      every i in 0..j { are_apart(result.tracks[i], result.tracks[j]) }
+    }
+  }
+
+  // A new track's identifier has never been given out. Any other track was there before.
+  claim if succeeds {
+    every track in result.tracks {
+      track.id < @next_id
+        and if track.is_new { track.id >= old @next_id } else { (old self).has(track.id) }
+    }
+  }
+
   if points.find_where(each => not point.is_finite(each)) is some(index) { fail BadPoint { index } }
 
   number = @frame_count
   first_new_id = @next_id
-  picks = pairing.pair(@blobs.map(prediction_of), points, @settings.max_distance)
-  @advance_blobs(picks, points)
-  ended = @remove_gone_blobs()
-  @start_blobs(picks, points)
-  @announce_blobs()
+  input = lifecycle.Input { frame: number, points, settings: @settings }
+  ended = lifecycle.step(edit @blobs, edit @next_id, input).filter_map(summary_of)
   @frame_count += 1
 
   Frame { number, tracks: @blobs.filter_map(blob => track_of(blob, first_new_id)), ended }
@@ -84,49 +103,6 @@ pub fn Tracker.finish(edit self) -> List<Summary> {
   ended = @blobs.filter_map(summary_of)
   @blobs.clear()
   ended
-}
-
-fn Tracker.advance_blobs(edit self, picks: [Size?], points: [Point]) {
-  for at, edit blob in @blobs {
-    if picks[at] is some(index) {
-      blob.hit(@frame_count, index, points[index], @settings)
-    } else {
-      blob.miss()
-    }
-  }
-}
-
-fn Tracker.remove_gone_blobs(edit self) -> List<Summary> {
-  ended = @blobs.filter(blob => blob.is_gone(@settings)).filter_map(summary_of)
-  @blobs.retain(blob => not blob.is_gone(@settings))
-  ended
-}
-
-// Each point that no blob took starts a tentative one.
-fn Tracker.start_blobs(edit self, picks: [Size?], points: [Point]) {
-  var is_taken = List.filled(points.size, false)
-  for pick in picks {
-    if pick is some(index) { is_taken[index] = true }
-  }
-
-  for index, detected in points {
-    if not is_taken[index] {
-      @blobs.push(Blob.new(@frame_count, index, detected, @settings))
-    }
-  }
-}
-
-fn Tracker.announce_blobs(edit self) {
-  for edit blob in @blobs {
-    if blob.is_ready(@settings) {
-      blob.announce(@next_id)
-      @next_id += 1
-    }
-  }
-}
-
-fn prediction_of(blob: Blob) -> Prediction {
-  Prediction { position: blob.motion.prediction(), is_announced: blob.id is not none }
 }
 
 fn track_of(blob: Blob, first_new_id: Id) -> Track? {
@@ -142,3 +118,12 @@ fn track_of(blob: Blob, first_new_id: Id) -> Track? {
 }
 
 fn summary_of(blob: Blob) -> Summary? { Summary { id: try blob.id, history: blob.history } }
+
+// Whether a track with this identifier has been announced, and hasn't ended.
+pub spec fn Tracker.has(self, id: Id) -> Bool {
+  any blob in @blobs { blob.id == id }
+}
+
+spec fn are_apart(a: Track, b: Track) -> Bool {
+  a.id != b.id and (a.detection is none or a.detection != b.detection)
+}

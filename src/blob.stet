@@ -58,3 +58,18 @@ pub fn Blob.is_gone(self, settings: Settings) -> Bool {
   @hidden_frames > settings.max_hidden_frames
     or (@id is none and @hidden_frames > settings.recent_frames - settings.min_hits)
 }
+
+// It's as it was `before`, but has an identifier from `first_new_id` up if it was ready for one.
+pub spec fn Blob.is_after_announcing(
+  self,
+  before: Blob,
+  first_new_id: Id,
+  settings: Settings,
+) -> Bool {
+  identical(self, Blob { ..before, id: @id })
+    and if before.is_ready(settings) {
+      @id is some(id) and id >= first_new_id
+    } else {
+      @id == before.id
+    }
+}

@@ -1,0 +1,123 @@
+// Takes a tracker's blobs from one frame to the next.
+
+import ./blob { Blob, Id }
+import ./pairing { Prediction }
+import ./point { Point }
+import ./settings { Settings }
+
+// One frame's number and detections, and the settings to treat them by.
+pub data Input { frame: Size, points: [Point], settings: Settings }
+
+// Moves the blobs on by a frame, and returns those that are gone. The points have to be finite.
+pub fn step(edit blobs: List<Blob>, edit next_id: Id, input: Input) -> List<Blob> {
+  proved require has_distinct_ids(blobs, next_id)
+  claim has_distinct_ids(blobs, next_id) and next_id >= old next_id
+  claim has_distinct_detections(blobs)
+  claim every blob in blobs {
+    if blob.id is some(id) and id < old next_id { has_id(old blobs, id) }
+  }
+
+  picks = pairing.pair(blobs.map(prediction_of), input.points, input.settings.max_distance)
+  advance(edit blobs, picks, input)
+  start(edit blobs, picks, input)
+  gone = remove_gone(edit blobs, input.settings)
+  announce(edit blobs, edit next_id, input.settings)
+  gone
+}
+
+fn prediction_of(blob: Blob) -> Prediction {
+  Prediction { position: blob.motion.prediction(), is_announced: blob.id is not none }
+}
+
+// Gives each blob the point that was picked for it, or else lets it coast.
+fn advance(edit blobs: [Blob], picks: [Size?], input: Input) {
+  require picks.size == blobs.size
+  claim every at, blob in blobs {
+    blob.id == (old blobs)[at].id and blob.detection == picks[at]
+  }
+
+  for at, edit blob in blobs {
+    if picks[at] is some(index) {
+      blob.hit(input.frame, index, input.points[index], input.settings)
+    } else {
+      blob.miss()
+    }
+  }
+}
+
+// Starts a tentative blob at each point that wasn't picked.
+fn start(edit blobs: List<Blob>, picks: [Size?], input: Input) {
+  spec count = old blobs.size
+  proved require picks == blobs.map(blob => blob.detection) and has_distinct_detections(blobs)
+  claim has_distinct_detections(blobs)
+  claim blobs.size >= count and every at in 0..count { identical(blobs[at], (old blobs)[at]) }
+  claim every at in count..blobs.size { blobs[at].id is none }
+
+  var is_taken = List.filled(input.points.size, false)
+  for at, pick in picks {
+    invariant every i in 0..at {
+      if picks[i] is some(index) { is_taken.get(index) == true }
+    }
+
+    if pick is some(index) { is_taken[index] = true }
+  }
+
+  for index, point in input.points {
+    invariant every at in count..blobs.size { blobs[at].detection is some(taken) and taken < index }
+
+    if not is_taken[index] {
+      blobs.push(Blob.new(input.frame, index, point, input.settings))
+    }
+  }
+}
+
+fn remove_gone(edit blobs: List<Blob>, settings: Settings) -> List<Blob> {
+  gone = blobs.filter(blob => blob.is_gone(settings))
+  blobs.retain(blob => not blob.is_gone(settings))
+  gone
+}
+
+// Gives the next identifier to each blob that's ready for one.
+fn announce(edit blobs: [Blob], edit next_id: Id, settings: Settings) {
+  proved require has_distinct_ids(blobs, next_id)
+  claim has_distinct_ids(blobs, next_id) and next_id >= old next_id
+  claim every at, blob in blobs {
+    blob.is_after_announcing((old blobs)[at], old next_id, settings)
+  }
+
+  for at, edit blob in blobs {
+    invariant has_distinct_ids(blobs, next_id) and next_id >= old next_id
+    invariant every i in 0..at {
+      blobs[i].is_after_announcing((old blobs)[i], old next_id, settings)
+    }
+
+    invariant every i in at..blobs.size { identical(blobs[i], (old blobs)[i]) }
+
+    if blob.is_ready(settings) {
+      blob.announce(next_id)
+      next_id += 1
+    }
+  }
+}
+
+// No two blobs have the same identifier, and none has one that's still to be given out.
+pub spec fn has_distinct_ids(blobs: [Blob], next_id: Id) -> Bool {
+  (every blob in blobs {
+    if blob.id is some(id) { id < next_id }
+  })
+    and every j in 0..blobs.size {
+      every i in 0..j { blobs[i].id is none or blobs[i].id != blobs[j].id }
+    }
+}
+
+pub spec fn has_distinct_detections(blobs: [Blob]) -> Bool {
+  every j in 0..blobs.size {
+    every i in 0..j {
+      blobs[i].detection is none or blobs[i].detection != blobs[j].detection
+    }
+  }
+}
+
+pub spec fn has_id(blobs: [Blob], id: Id) -> Bool {
+  any blob in blobs { blob.id == id }
+}
