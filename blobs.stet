@@ -58,9 +58,15 @@ pub type Tracker {
   blobs: List<Blob> = [],
 }
   claim has_distinct_ids(@blobs, @next_id)
-  claim every pub method { @next_id >= old @next_id }
+  // No frame is counted twice among a blob's hits.
+  claim every blob in @blobs { blob.has_hits_before(@frame_count) }
+  claim every pub method {
+    @next_id >= old @next_id and identical(@settings, old @settings)
+  }
 
 pub fn Tracker.new(settings: Settings) -> Tracker fails BadSetting {
+  claim if succeeds { identical(result.settings, settings) }
+
   if settings.problem() is some(problem) { fail problem }
   Tracker { settings }
 }
@@ -70,6 +76,9 @@ pub fn Tracker.update(edit self, points: [Point]) -> Frame fails BadPoint {
   // A frame is refused just if it has a bad point, and then nothing changes.
   claim fails == any each in points { not each.x.is_finite() or not each.y.is_finite() }
   claim if fails { identical(self, old self) }
+  claim if succeeds {
+    result.number == old @frame_count and @frame_count == result.number + 1
+  }
 
   // No detection joins two tracks, and no track is reported twice, so none takes two detections.
   claim if succeeds {
@@ -83,6 +92,14 @@ pub fn Tracker.update(edit self, points: [Point]) -> Frame fails BadPoint {
     every track in result.tracks {
       track.id < @next_id
         and if track.is_new { track.id >= old @next_id } else { (old self).has(track.id) }
+    }
+  }
+
+  // Each track keeps to the distance limit, and was only announced after enough recent hits.
+  claim if succeeds {
+    every track in result.tracks {
+      starts_here(track, points, @settings)
+        or any before in old @blobs { follows(track, before, points, old @frame_count, @settings) }
     }
   }
 
@@ -126,4 +143,35 @@ pub spec fn Tracker.has(self, id: Id) -> Bool {
 
 spec fn are_apart(a: Track, b: Track) -> Bool {
   a.id != b.id and (a.detection is none or a.detection != b.detection)
+}
+
+// The track was announced at its first detection, which the settings allow.
+spec fn starts_here(track: Track, points: [Point], settings: Settings) -> Bool {
+  track.is_new
+    and settings.min_hits <= 1
+    and track.detection is some(index)
+    and index < points.size
+    and identical(track.position, points[index])
+}
+
+// The track carries on from `before`, and any point that it took is within the limit of where that
+// was heading. If it's new, this hit and the earlier ones in the window add up to enough.
+spec fn follows(
+  track: Track,
+  before: Blob,
+  points: [Point],
+  frame: Size,
+  settings: Settings,
+) -> Bool {
+  predicted = before.motion.position + before.motion.velocity
+  (if track.detection is some(index) {
+    index < points.size and point.is_within(predicted, points[index], settings.max_distance)
+  })
+    and if track.is_new {
+      before.id is none
+        and track.detection is not none
+        and before.hits_in_window(frame, settings).size + 1 >= settings.min_hits
+    } else {
+      before.id == track.id
+    }
 }

@@ -2,7 +2,7 @@
 
 import ./history { History }
 import ./motion { Motion }
-import ./point { Point }
+import ./point { Point, is_within }
 import ./settings { Settings }
 
 // A tracker numbers its tracks from 1, in the order that it announces them.
@@ -30,6 +30,8 @@ pub fn Blob.new(frame: Size, detection: Size, point: Point, settings: Settings) 
 }
 
 pub fn Blob.hit(edit self, frame: Size, detection: Size, point: Point, settings: Settings) {
+  claim if (old self).has_hits_before(frame) { @has_hits_before(frame + 1) }
+
   @detection = detection
   @hidden_frames = 0
   @motion.follow(point, settings.smoothing)
@@ -72,4 +74,48 @@ pub spec fn Blob.is_after_announcing(
     } else {
       @id == before.id
     }
+}
+
+// It's `before` a frame later: it either took a point within the limit of where it was heading, or
+// has been hidden for one more frame. Only a frame in which it took a point is added to its hits.
+pub spec fn Blob.continues(
+  self,
+  before: Blob,
+  frame: Size,
+  points: [Point],
+  settings: Settings,
+) -> Bool {
+  if @detection is some(index) {
+    index < points.size
+      and is_within(
+        before.motion.position + before.motion.velocity,
+        points[index],
+        settings.max_distance,
+      )
+      and @hidden_frames == 0
+      and (before.id is not none
+        or @recent_hits == before.hits_in_window(frame, settings) + [frame])
+  } else {
+    @hidden_frames == before.hidden_frames + 1 and @recent_hits == before.recent_hits
+  }
+}
+
+pub spec fn Blob.hits_in_window(self, frame: Size, settings: Settings) -> [Size] {
+  @recent_hits.filter(hit => hit > frame - settings.recent_frames)
+}
+
+// It was first detected in this frame, and is exactly at its point.
+pub spec fn Blob.is_newborn(self, frame: Size, points: [Point]) -> Bool {
+  @detection is some(index)
+    and index < points.size
+    and identical(@motion.position, points[index])
+    and @recent_hits == [frame]
+    and @hidden_frames == 0
+}
+
+// Its hits are in order, with none repeated, and are all earlier than `frame`.
+pub spec fn Blob.has_hits_before(self, frame: Int) -> Bool {
+  (every hit in @recent_hits { hit < frame }) and every j in 0..@recent_hits.size {
+    every i in 0..j { @recent_hits[i] < @recent_hits[j] }
+  }
 }

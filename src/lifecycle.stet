@@ -11,10 +11,20 @@ pub data Input { frame: Size, points: [Point], settings: Settings }
 // Moves the blobs on by a frame, and returns those that are gone. The points have to be finite.
 pub fn step(edit blobs: List<Blob>, edit next_id: Id, input: Input) -> List<Blob> {
   proved require has_distinct_ids(blobs, next_id)
+  proved require every blob in blobs { blob.has_hits_before(input.frame) }
   claim has_distinct_ids(blobs, next_id) and next_id >= old next_id
+  claim every blob in blobs { blob.has_hits_before(input.frame + 1) }
   claim has_distinct_detections(blobs)
   claim every blob in blobs {
     if blob.id is some(id) and id < old next_id { has_id(old blobs, id) }
+  }
+
+  claim every blob in blobs {
+    (is_newborn(blob, input) and is_named_fairly(blob, none, old next_id, input.settings))
+      or any before in old blobs {
+        continues(blob, before, input)
+          and is_named_fairly(blob, before.id, old next_id, input.settings)
+      }
   }
 
   picks = pairing.pair(blobs.map(prediction_of), input.points, input.settings.max_distance)
@@ -32,6 +42,20 @@ fn prediction_of(blob: Blob) -> Prediction {
 // Gives each blob the point that was picked for it, or else lets it coast.
 fn advance(edit blobs: [Blob], picks: [Size?], input: Input) {
   require picks.size == blobs.size
+  proved require every at, pick in picks {
+    if pick is some(index) {
+      pairing.is_in_reach(
+        index,
+        blobs[at].motion.prediction(),
+        input.points,
+        input.settings.max_distance,
+      )
+    }
+  }
+
+  proved require every blob in blobs { blob.has_hits_before(input.frame) }
+  claim every blob in blobs { blob.has_hits_before(input.frame + 1) }
+  claim every at, blob in blobs { continues(blob, (old blobs)[at], input) }
   claim every at, blob in blobs {
     blob.id == (old blobs)[at].id and blob.detection == picks[at]
   }
@@ -51,7 +75,7 @@ fn start(edit blobs: List<Blob>, picks: [Size?], input: Input) {
   proved require picks == blobs.map(blob => blob.detection) and has_distinct_detections(blobs)
   claim has_distinct_detections(blobs)
   claim blobs.size >= count and every at in 0..count { identical(blobs[at], (old blobs)[at]) }
-  claim every at in count..blobs.size { blobs[at].id is none }
+  claim every at in count..blobs.size { blobs[at].id is none and is_newborn(blobs[at], input) }
 
   var is_taken = List.filled(input.points.size, false)
   for at, pick in picks {
@@ -120,4 +144,24 @@ pub spec fn has_distinct_detections(blobs: [Blob]) -> Bool {
 
 pub spec fn has_id(blobs: [Blob], id: Id) -> Bool {
   any blob in blobs { blob.id == id }
+}
+
+pub spec fn continues(blob: Blob, before: Blob, input: Input) -> Bool {
+  blob.continues(before, input.frame, input.points, input.settings)
+}
+
+pub spec fn is_newborn(blob: Blob, input: Input) -> Bool {
+  blob.is_newborn(input.frame, input.points)
+}
+
+// A blob keeps the identifier that it had. If it had none, it gets a new one just if it was
+// detected in this frame and has enough hits.
+pub spec fn is_named_fairly(blob: Blob, had: Id?, first_new_id: Id, settings: Settings) -> Bool {
+  if had is not none {
+    blob.id == had
+  } else if blob.detection is not none and blob.recent_hits.size >= settings.min_hits {
+    blob.id is some(id) and id >= first_new_id
+  } else {
+    blob.id is none
+  }
 }
