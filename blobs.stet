@@ -63,6 +63,12 @@ pub type Tracker {
   claim every pub method {
     @next_id >= old @next_id and identical(@settings, old @settings)
   }
+  // An identifier whose track has ended never comes back.
+  claim every pub method {
+    every id: Id {
+      if (old self).has_ended(id) { @has_ended(id) }
+    }
+  }
 
 pub fn Tracker.new(settings: Settings) -> Tracker fails BadSetting {
   claim if succeeds { identical(result.settings, settings) }
@@ -103,6 +109,29 @@ pub fn Tracker.update(edit self, points: [Point]) -> Frame fails BadPoint {
     }
   }
 
+  // A track is reported until it has been hidden for too long, and then it gets one summary.
+  claim if succeeds {
+    every before in old @blobs {
+      if before.id is some(id) {
+        (any track in result.tracks { track.id == id }) or summarizes(result.ended, id)
+      }
+    }
+  }
+
+  claim if succeeds {
+    every track in result.tracks {
+      @has(track.id) and track.hidden_frames <= @settings.max_hidden_frames
+    }
+  }
+
+  claim if succeeds {
+    has_no_repeats(result.ended) and every summary in result.ended {
+      not @has(summary.id) and any before in old @blobs {
+        before.id == summary.id and before.hidden_frames >= @settings.max_hidden_frames
+      }
+    }
+  }
+
   if points.find_where(each => not point.is_finite(each)) is some(index) { fail BadPoint { index } }
 
   number = @frame_count
@@ -117,6 +146,9 @@ pub fn Tracker.update(edit self, points: [Point]) -> Frame fails BadPoint {
 // Ends every track, as at the end of a recording, and returns the summaries of those that were
 // announced. The tracker can be used again, and carries on numbering its frames and its tracks.
 pub fn Tracker.finish(edit self) -> List<Summary> {
+  claim @blobs.is_empty() and has_no_repeats(result)
+  claim every id: Id { summarizes(result, id) == (old self).has(id) }
+
   ended = @blobs.filter_map(summary_of)
   @blobs.clear()
   ended
@@ -139,6 +171,18 @@ fn summary_of(blob: Blob) -> Summary? { Summary { id: try blob.id, history: blob
 // Whether a track with this identifier has been announced, and hasn't ended.
 pub spec fn Tracker.has(self, id: Id) -> Bool {
   any blob in @blobs { blob.id == id }
+}
+
+pub spec fn Tracker.has_ended(self, id: Id) -> Bool { id < @next_id and not @has(id) }
+
+spec fn summarizes(summaries: [Summary], id: Id) -> Bool {
+  any summary in summaries { summary.id == id }
+}
+
+spec fn has_no_repeats(summaries: [Summary]) -> Bool {
+  every j in 0..summaries.size {
+    every i in 0..j { summaries[i].id != summaries[j].id }
+  }
 }
 
 spec fn are_apart(a: Track, b: Track) -> Bool {
@@ -173,5 +217,7 @@ spec fn follows(
         and before.hits_in_window(frame, settings).size + 1 >= settings.min_hits
     } else {
       before.id == track.id
+        and track.hidden_frames
+          == if track.detection is none { before.hidden_frames + 1 } else { 0 }
     }
 }

@@ -27,6 +27,21 @@ pub fn step(edit blobs: List<Blob>, edit next_id: Id, input: Input) -> List<Blob
       }
   }
 
+  // An announced blob either stays, or is returned because it has been hidden for too long.
+  spec max_hidden = input.settings.max_hidden_frames
+  claim every blob in blobs { blob.hidden_frames <= max_hidden }
+  claim every before in old blobs {
+    if before.id is some(id) { has_id(blobs, id) or has_id(result, id) }
+  }
+
+  claim has_distinct_ids(result, old next_id)
+  claim every blob in result {
+    if blob.id is some(id) {
+      not has_id(blobs, id)
+        and any before in old blobs { before.id == id and before.hidden_frames >= max_hidden }
+    }
+  }
+
   picks = pairing.pair(blobs.map(prediction_of), input.points, input.settings.max_distance)
   advance(edit blobs, picks, input)
   start(edit blobs, picks, input)
