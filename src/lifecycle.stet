@@ -19,6 +19,7 @@ pub fn step(edit blobs: List<Blob>, edit next_id: Id, input: Input) -> List<Blob
     if blob.id is some(id) and id < old next_id { has_id(old blobs, id) }
   }
 
+  // Each blob has just been born, or carries on from one that was there.
   claim every blob in blobs {
     (is_newborn(blob, input) and is_named_fairly(blob, none, old next_id, input.settings))
       or any before in old blobs {
@@ -38,7 +39,8 @@ pub fn step(edit blobs: List<Blob>, edit next_id: Id, input: Input) -> List<Blob
   claim every blob in result {
     if blob.id is some(id) {
       not has_id(blobs, id)
-        and any before in old blobs { before.id == id and before.hidden_frames >= max_hidden }
+        and blob.hidden_frames > max_hidden
+        and any before in old blobs { before.id == id and continues(blob, before, input) }
     }
   }
 
