@@ -20,3 +20,15 @@
 6. An announced track is reported in every frame until it has been hidden for too long, and then it
    gets exactly one summary.
 7. A frame that's refused changes nothing.
+
+## Other rules
+- Identifiers count up from 1 in the order that tracks are announced, and frames count from 0.
+  `finish` resets neither.
+- A tentative track is dropped without a summary, once it has missed more frames in a row than
+  `max_hidden_frames` or than `recent_frames - min_hits`.
+- A point exactly at the distance limit is within it.
+- Costs are rounded down to 2^-56 of the squared limit, or finer if the limit dwarfs the scene.
+  Among pairings that tie, the choice depends on the order of the points, but the same input always
+  gives the same answer.
+- `max_distance` has to be from 1e-100 to 1e100, and each axis of `initial_velocity` within 1e100 of
+  0, so that no arithmetic overflows. Any finite point is accepted.

@@ -1,3 +1,81 @@
 # blobs
 
-Links unlabeled detections from successive frames into lasting tracks. SPEC.md describes it.
+A Stet package that gives lasting identities to moving blobs, such as fingers on a touch panel,
+bubbles in a tube or parts on a belt. You pass in each frame's unlabeled points, and get back stable
+identifiers, smoothed positions and a summary of each track when it ends.
+
+Add it to your project with `stet add PATH/TO/THIS/FOLDER vision/blobs`, and then:
+
+```stet
+import vision/blobs { Point, Settings, Tracker }
+
+fn main() {
+  var tracker = Tracker.new(Settings { max_distance: 15.0 })
+  for x in [0.0, 10.0, 20.0, 30.0] {
+    frame = tracker.update([Point { x, y: 5.0 }])
+    for track in frame.tracks { Console.print("track {track.id} is at {track.position.x}") }
+    for summary in frame.ended { Console.print("track {summary.id} has ended") }
+  }
+
+  for summary in tracker.finish() {
+    Console.print("track {summary.id} moved {summary.history.path_length}")
+  }
+}
+```
+```text
+track 1 is at 20
+track 1 is at 30
+track 1 moved 30
+```
+demo/main.stet is a longer example, with two fingers, a dropout and a speck of dust.
+
+## Calls
+
+| Call | What it does |
+|-|-|
+| `Tracker.new(settings)` | Makes a tracker, or fails with a `BadSetting` that names what's out of range. |
+| `update(points)` | Takes one frame, and returns its `number`, its `tracks` (oldest first) and the summaries of those that `ended`. Call it for empty frames too. It fails with a `BadPoint` if a coordinate isn't finite. |
+| `finish()` | Ends every track and returns the summaries. The tracker can be used again. |
+
+- A **Point** is a `vectors.Vec2<F64>`, in any unit. For blobs on a line, leave `y` at 0.
+- A **Track** has an `id`, a smoothed `position`, a `velocity` per frame, `is_new` in the frame that
+  announces it, and `detection`, the index of the point that it took. While it's hidden, `detection`
+  is none, `hidden_frames` counts up and it coasts in a straight line.
+- A **Summary** has the `id` and a `history`: `first_frame`, `last_frame`, `hits`, `first_position`,
+  `last_position` and `path_length`. It runs from the first detection to the last.
+
+| Setting | Default | Meaning |
+|-|-|-|
+| `max_distance` | required | How far a point can be from a track's predicted position and still join it. |
+| `min_hits`, `recent_frames` | 3, 5 | A track is announced once it has this many hits in this many frames. With `min_hits: 1`, that's at once. |
+| `max_hidden_frames` | 5 | How many frames in a row a track can miss. It ends if it misses one more. |
+| `smoothing` | 0.5 | From 0, which follows the points exactly, to 1. More removes more jitter, but lags on turns. |
+| `initial_velocity` | zero | How a track is assumed to move until its second hit. Set it for a fast belt. |
+
+## How it works
+Each track predicts its next position from a line that's fitted to its detections. Tracks and points
+are then paired at the lowest total cost. A pairing costs its squared distance, a tentative track
+that gets no point costs `max_distance` squared, and an announced one costs twice that. A point
+that's left over starts a tentative track, which you don't see until it's announced.
+
+Time and memory grow with the number of pairs that are within `max_distance`, so keep that near the
+most that a blob can stray from its prediction. On one core, bench/main.stet took about 2 µs a frame
+for 10 blobs, 0.5 ms for 1,000 and 0.1 s for 100,000. With every pair in reach, 1,000 took 60 ms.
+
+## What's proved
+For every call that returns:
+- No point joins two tracks, and no track takes two points in a frame.
+- No track takes a point that's beyond the limit from its predicted position.
+- A new track's identifier has never been given out, and one that has ended never comes back.
+- A track is announced only in a frame where it's detected, and has enough hits in its recent frames.
+- An announced track is reported in every frame until it gets its one summary. That only happens at
+  `finish`, or when it misses more frames in a row than it may, and it's never hidden for longer.
+- A frame is refused just if it has a point that isn't finite, and then nothing changes.
+
+**Checked on every call:** the solver's answer is a valid pairing, and the cheapest of those that it
+was offered. The check is proved, and `update` would panic if it failed. The first two rules above
+rely on it.
+
+**Only tested,** against slow plain versions and simulated scenes: that the solver always passes that
+check, that it's offered every nearby point at the right cost, that a track is announced as soon as
+it has earned it, the predictions and smoothing, the contents of a summary, and the settings' ranges.
