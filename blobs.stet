@@ -169,9 +169,7 @@ fn track_of(blob: Blob, first_new_id: Id) -> Track? {
 fn summary_of(blob: Blob) -> Summary? { Summary { id: try blob.id, history: blob.history } }
 
 // Whether a track with this identifier has been announced, and hasn't ended.
-pub spec fn Tracker.has(self, id: Id) -> Bool {
-  any blob in @blobs { blob.id == id }
-}
+pub spec fn Tracker.has(self, id: Id) -> Bool { has_id(@blobs, id) }
 
 pub spec fn Tracker.has_ended(self, id: Id) -> Bool { id < @next_id and not @has(id) }
 

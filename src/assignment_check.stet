@@ -40,13 +40,13 @@ fn is_certified(rows: [Row], picks: [Offer?], prices: [Int]) -> Bool {
 
   var is_taken = List.filled(prices.size, false), paid: i128 = 0
   for at, pick in picks {
-    invariant is_taken.size == prices.size
     invariant is_allowed(rows[..at], picks[..at])
     invariant every i in 0..at { beats_all_choices(rows[i], picks[i], prices) }
     invariant every i in 0..at {
       if picks[i] is some(offer) { is_taken.get(offer.column) == true }
     }
 
+    // `paid` is the lemma's total price, which has to end up as the sum of all the prices.
     invariant paid == total_price(picks[..at], prices)
 
     if not is_best_choice(rows[at], pick, prices) { return false }
@@ -129,7 +129,6 @@ proof fn no_price_is_paid_twice(picks: [Offer?], prices: [Int]) {
   if picks[picks.size - 1] is some(offer) and offer.column < prices.size {
     unpaid = prices.with_item_at(offer.column, 0)
     no_price_is_paid_twice(earlier, unpaid)
-    sum_same(earlier, pick => price_of(pick, prices), pick => price_of(pick, unpaid))
   } else {
     no_price_is_paid_twice(earlier, prices)
   }

@@ -126,14 +126,7 @@ fn announce(edit blobs: [Blob], edit next_id: Id, settings: Settings) {
     blob.is_after_announcing((old blobs)[at], old next_id, settings)
   }
 
-  for at, edit blob in blobs {
-    invariant has_distinct_ids(blobs, next_id) and next_id >= old next_id
-    invariant every i in 0..at {
-      blobs[i].is_after_announcing((old blobs)[i], old next_id, settings)
-    }
-
-    invariant every i in at..blobs.size { identical(blobs[i], (old blobs)[i]) }
-
+  for edit blob in blobs {
     if blob.is_ready(settings) {
       blob.announce(next_id)
       next_id += 1

@@ -32,7 +32,6 @@ pub fn Nearby.new(points: [Point], limit: Limit) -> Nearby {
 
   var strips = List<Strip>(), start = 0
   while start < entries.size {
-    invariant every entry in entries { entry.is_from(points) }
     decreases entries.size - start
 
     left = entries[start].point.x
