@@ -76,6 +76,29 @@ test "a hidden track coasts, and is found where it should be" {
   expect tracker.update(on_line([8.0, 32.0])).pairs() == [(1, 1), (2, 0)]
 }
 
+test "a tentative track coasts too" {
+  var tracker = Tracker.new(usual)
+  frames: List<List<F64>> = [[0.0], [8.0], [], []]
+  for xs in frames { expect tracker.update(on_line(xs)).tracks.is_empty() }
+  expect tracker.update(on_line([16.0, 32.0])).pairs() == [(1, 1)]
+}
+
+// The announced track is at 0, and the tentative one at 15.
+test "a hidden track wins a point from a tentative one that's closer" {
+  var tracker = Tracker.new(usual)
+  for x in [0.0, 0.0, 0.0, 15.0] { _ = tracker.update(on_line([x])) }
+  expect tracker.update(on_line([9.0])).pairs() == [(1, 0)]
+}
+
+test "a tentative track is dropped once none of its hits could count" {
+  (misses, first_frame) = each((2, 0), (3, 4))
+  var tracker = Tracker.new(usual)
+  _ = tracker.update(on_line([0.0]))
+  for _ in 0..misses { _ = tracker.update([]) }
+  for _ in 0..3 { _ = tracker.update(on_line([0.0])) }
+  expect tracker.finish().map(summary => Int(summary.history.first_frame)) == [first_frame]
+}
+
 test "a jump past the limit starts another track" {
   var tracker = Tracker.new(eager)
   _ = tracker.update(on_line([0.0]))
@@ -120,6 +143,14 @@ test "finishing ends every track, and later ones get new identifiers" {
   expect tracker.finish().map(summary => Int(summary.id)) == [1, 2]
   expect tracker.finish().is_empty()
   expect tracker.update(on_line([0.0])).pairs() == [(3, 0)]
+}
+
+test "frames carry on counting after finishing" {
+  var tracker = Tracker.new(eager)
+  for _ in 0..2 { _ = tracker.update(on_line([0.0])) }
+  _ = tracker.finish()
+  expect tracker.frame_count == 2 and tracker.update(on_line([0.0])).number == 2
+  expect tracker.finish()[0].history.first_frame == 2
 }
 
 test "a frame with a bad point is refused, and changes nothing" {
