@@ -1,0 +1,199 @@
+// Runs a tracker beside a slow, plain one, and compares all that they report.
+//
+// The plain one is written from README.md and NOTES.md, and shares no code with the package. It
+// keeps every detection, fits each line from scratch and tries every pairing.
+
+import blobs { Frame, History, Point, Settings, Summary, Track, Tracker }
+import random
+
+// `smoothed` is where the track was taken to be, just after this detection.
+data Hit { frame: Size, index: Size, point: Point, smoothed: Point }
+
+data PlainTrack { id: Int? = none, hits: List<Hit> = [] }
+
+data PlainTracker {
+  settings: Settings,
+  tracks: List<PlainTrack> = [],
+  frame: Size = 0,
+  last_id: Int = 0,
+}
+
+fn PlainTrack.last_hit(self) -> Hit { @hits[@hits.size - 1] }
+
+// The position at `frame` and the velocity of the line that best fits the detections. Each one
+// weighs `smoothing` times as much as the next.
+fn PlainTrack.line(self, frame: Int, settings: Settings) -> (Point, Point) {
+  last = @last_hit()
+  if @hits.size == 1 {
+    velocity = settings.initial_velocity
+    return (last.point + velocity * F64(frame - last.frame), velocity)
+  }
+
+  var sum = 0.0, sum_t = 0.0, sum_tt = 0.0, sum_p = Point.zero(), sum_tp = Point.zero()
+  for age, hit in @hits.reversed() {
+    // With no smoothing, the line goes through the last two.
+    weight = if settings.smoothing == 0.0 and age == 1 { 1.0 } else { settings.smoothing.powi(age) }
+    t = F64(hit.frame - frame)
+    sum += weight
+    sum_t += weight * t
+    sum_tt += weight * t * t
+    sum_p += hit.point * weight
+    sum_tp += hit.point * (weight * t)
+  }
+
+  velocity = (sum_tp * sum - sum_p * sum_t) / (sum * sum_tt - sum_t * sum_t)
+  ((sum_p - velocity * sum_t) / sum, velocity)
+}
+
+fn PlainTrack.summary(self) -> Summary? {
+  var path_length = 0.0
+  for at in 1..@hits.size {
+    path_length += (@hits[at].smoothed - @hits[at - 1].smoothed).length()
+  }
+
+  history = History {
+    first_frame: @hits[0].frame,
+    last_frame: @last_hit().frame,
+    hits: @hits.size,
+    first_position: @hits[0].smoothed,
+    last_position: @last_hit().smoothed,
+    path_length,
+  }
+
+  Summary { id: try @id, history }
+}
+
+// Returns the cheapest way to carry on from `picks`, and what the added picks cost.
+fn PlainTracker.cheapest(self, points: [Point], picks: [Size?]) -> (List<Size?>, F64) {
+  track = @tracks.get(picks.size) else return (copy picks, 0.0)
+  squared_limit = @settings.max_distance * @settings.max_distance
+  predicted = track.line(@frame, @settings).0
+
+  var best = @cheapest(points, picks + [none])
+  best.1 += if track.id is none { squared_limit } else { 2.0 * squared_limit }
+  for index, point in points {
+    cost = (point - predicted).length_squared()
+    if cost > squared_limit or picks.has(index) { continue }
+    (all_picks, rest) = @cheapest(points, picks + [index])
+    if cost + rest < best.1 { best = (all_picks, cost + rest) }
+  }
+
+  best
+}
+
+fn PlainTracker.add_hits(edit self, points: [Point]) {
+  var picks = @cheapest(points, []).0
+  for index in 0..points.size {
+    if picks.has(index) { continue }
+    @tracks.push(PlainTrack {})
+    picks.push(index)
+  }
+
+  for at, edit track in @tracks {
+    index = picks[at] else continue
+    track.hits.push(Hit { frame: @frame, index, point: points[index], smoothed: Point.zero() })
+    smoothed = track.line(@frame, @settings).0
+    track.hits[track.hits.size - 1].smoothed = smoothed
+  }
+}
+
+fn PlainTracker.update(edit self, points: [Point]) -> Frame {
+  @add_hits(points)
+
+  var report = Frame { number: @frame, tracks: [], ended: [] }
+  var tracks = replace(edit @tracks, [])
+  for edit track in tracks {
+    hidden_frames = @frame - track.last_hit().frame
+    if hidden_frames > @settings.max_hidden_frames {
+      if track.summary() is some(summary) { report.ended.push(summary) }
+      continue
+    }
+
+    if track.id is none and hidden_frames > @settings.recent_frames - @settings.min_hits {
+      continue
+    }
+
+    recent_hits = track.hits.count(hit => hit.frame > @frame - @settings.recent_frames)
+    is_new = track.id is none and recent_hits >= @settings.min_hits
+    if is_new {
+      @last_id += 1
+      track.id = @last_id
+    }
+
+    @tracks.push(track)
+    id = track.id else continue
+    detection = if hidden_frames == 0 { some(track.last_hit().index) } else { none }
+    (position, velocity) = track.line(@frame, @settings)
+    report.tracks.push(Track { id, is_new, detection, hidden_frames, position, velocity })
+  }
+
+  @frame += 1
+  report
+}
+
+fn PlainTracker.finish(edit self) -> List<Summary> {
+  replace(edit @tracks, []).filter_map(track => track.summary())
+}
+
+// The two fit their lines in different ways, which round differently.
+const tolerance = 1e-6
+
+fn is_close(a: Point, b: Point) -> Bool { (a - b).length() < tolerance }
+
+fn expect_same_tracks(tracks: [Track], plain_tracks: [Track]) {
+  expect tracks.size == plain_tracks.size
+  for at, track in tracks {
+    plain = plain_tracks[at]
+    expect track == Track { ..plain, position: track.position, velocity: track.velocity }
+    expect is_close(track.position, plain.position) and is_close(track.velocity, plain.velocity)
+  }
+}
+
+fn expect_same_summaries(summaries: [Summary], plain_summaries: [Summary]) {
+  expect summaries.map(each => each.id) == plain_summaries.map(each => each.id)
+  for at, summary in summaries {
+    (history, plain) = (summary.history, plain_summaries[at].history)
+    expect history
+      == History { ..plain, last_position: history.last_position, path_length: history.path_length }
+    expect is_close(history.last_position, plain.last_position)
+    expect history.path_length.is_near(plain.path_length, tolerance)
+  }
+}
+
+fn random_point(edit rng: random.Rng, reach: F64) -> Point {
+  Point { x: 2.0 * rng.float() - 1.0, y: 2.0 * rng.float() - 1.0 } * reach
+}
+
+fn random_settings(edit rng: random.Rng) -> Settings {
+  min_hits = 1 + rng.below(4)
+  Settings {
+    max_distance: 1.0 + 3.0 * rng.float(),
+    min_hits,
+    recent_frames: min_hits + rng.below(4),
+    max_hidden_frames: rng.below(4),
+    smoothing: [0.0, 0.3, 0.5, 0.9, 1.0][rng.below(5)],
+    initial_velocity: random_point(edit rng, F64(rng.below(2))),
+  }
+}
+
+// The points are crowded, so tracks of every kind compete for them. They're at random places, so
+// no two pairings tie, and there's only one right answer.
+test "it reports just what the plain tracker does" (seed: Int) {
+  var rng = random.new(seed)
+  settings = random_settings(edit rng)
+  var tracker = Tracker.new(settings), plain = PlainTracker { settings }
+  for _ in 0..40 {
+    points = List.filled_by(rng.below(4), _ => random_point(edit rng, 3.0))
+    if rng.chance(0.05) { expect_same_summaries(tracker.finish(), plain.finish()) }
+    if rng.chance(0.05) {
+      expect tracker.update(points + [Point { x: 0.0, y: F64.nan() }]) fails
+    }
+
+    (frame, plain_frame) = (tracker.update(points), plain.update(points))
+    expect frame.number == plain_frame.number
+    expect_same_tracks(frame.tracks, plain_frame.tracks)
+    expect_same_summaries(frame.ended, plain_frame.ended)
+  }
+
+  expect_same_summaries(tracker.finish(), plain.finish())
+}
