@@ -57,11 +57,13 @@ pub type Tracker {
   pub readonly next_id: Id = 1,
   blobs: List<Blob> = [],
 }
-  claim has_distinct_ids(@blobs, @next_id)
+  claim @settings.is_in_range() and has_distinct_ids(@blobs, @next_id)
   // No frame is counted twice among a blob's hits.
   claim every blob in @blobs { blob.has_hits_before(@frame_count) }
   claim every pub method {
-    @next_id >= old @next_id and identical(@settings, old @settings)
+    @next_id >= old @next_id
+      and @frame_count >= old @frame_count
+      and identical(@settings, old @settings)
   }
   // An identifier whose track has ended never comes back.
   claim every pub method {
@@ -71,7 +73,11 @@ pub type Tracker {
   }
 
 pub fn Tracker.new(settings: Settings) -> Tracker fails BadSetting {
+  claim succeeds == settings.is_in_range()
   claim if succeeds { identical(result.settings, settings) }
+  claim if succeeds {
+    result.frame_count == 0 and result.next_id == 1 and result.blobs.is_empty()
+  }
 
   if settings.problem() is some(problem) { fail problem }
   Tracker { settings }
@@ -148,6 +154,11 @@ pub fn Tracker.update(edit self, points: [Point]) -> Frame fails BadPoint {
 pub fn Tracker.finish(edit self) -> List<Summary> {
   claim @blobs.is_empty() and has_no_repeats(result)
   claim every id: Id { summarizes(result, id) == (old self).has(id) }
+  claim every summary in result {
+    any before in old @blobs { is_summary_of(summary, before) }
+  }
+
+  claim @frame_count == old @frame_count and @next_id == old @next_id
 
   ended = @blobs.filter_map(summary_of)
   @blobs.clear()
@@ -175,6 +186,10 @@ pub spec fn Tracker.has_ended(self, id: Id) -> Bool { id < @next_id and not @has
 
 spec fn summarizes(summaries: [Summary], id: Id) -> Bool {
   any summary in summaries { summary.id == id }
+}
+
+spec fn is_summary_of(summary: Summary, blob: Blob) -> Bool {
+  blob.id == summary.id and identical(summary.history, blob.history)
 }
 
 spec fn has_no_repeats(summaries: [Summary]) -> Bool {

@@ -38,6 +38,8 @@ pub BadSetting is Shown {
 
 // The limits on distance and velocity keep every position finite, wherever the points are.
 pub fn Settings.problem(self) -> BadSetting? {
+  claim (result is none) == @is_in_range()
+
   if Limit.of(@max_distance) is none { return :max_distance }
   if @min_hits < 1 { return :min_hits }
   if @recent_frames < @min_hits { return :recent_frames }
@@ -48,4 +50,14 @@ pub fn Settings.problem(self) -> BadSetting? {
   }
 
   none
+}
+
+// The numbers are written out again here, so that a slip in `Limit` or `Smoothing` would show.
+pub spec fn Settings.is_in_range(self) -> Bool {
+  1e-100 <= @max_distance <= 1e100
+    and 1 <= @min_hits <= @recent_frames
+    and @max_hidden_frames >= 0
+    and 0.0 <= @smoothing <= 1.0
+    and -1e100 <= @initial_velocity.x <= 1e100
+    and -1e100 <= @initial_velocity.y <= 1e100
 }
