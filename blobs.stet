@@ -60,6 +60,7 @@ pub type Tracker {
   claim @settings.is_in_range() and has_distinct_ids(@blobs, @next_id)
   // No frame is counted twice among a blob's hits.
   claim every blob in @blobs { blob.has_hits_before(@frame_count) }
+  claim every blob in @blobs { blob.may_stay(@settings) }
   claim every pub method {
     @next_id >= old @next_id
       and @frame_count >= old @frame_count

@@ -57,6 +57,8 @@ pub fn Blob.announce(edit self, id: Id) { @id = id }
 // A tentative blob is also dropped once its gap is too long for any of its hits to count toward
 // announcing it, so that noise doesn't linger and take other blobs' detections.
 pub fn Blob.is_gone(self, settings: Settings) -> Bool {
+  claim result == not @may_stay(settings)
+
   @hidden_frames > settings.max_hidden_frames
     or (@id is none and @hidden_frames > settings.recent_frames - settings.min_hits)
 }
@@ -77,7 +79,8 @@ pub spec fn Blob.is_after_announcing(
 }
 
 // It's `before` a frame later: it either took a point within the limit of where it was heading, or
-// has been hidden for one more frame. Only a frame in which it took a point is added to its hits.
+// has coasted there, hidden. Only a frame in which it took a point is added to its hits and
+// history.
 pub spec fn Blob.continues(
   self,
   before: Blob,
@@ -85,18 +88,20 @@ pub spec fn Blob.continues(
   points: [Point],
   settings: Settings,
 ) -> Bool {
+  predicted = before.motion.position + before.motion.velocity
   if @detection is some(index) {
     index < points.size
-      and is_within(
-        before.motion.position + before.motion.velocity,
-        points[index],
-        settings.max_distance,
-      )
+      and is_within(predicted, points[index], settings.max_distance)
       and @hidden_frames == 0
+      and @history.extends(before.history, frame, @motion.position)
       and (before.id is not none
         or @recent_hits == before.hits_in_window(frame, settings) + [frame])
   } else {
-    @hidden_frames == before.hidden_frames + 1 and @recent_hits == before.recent_hits
+    @hidden_frames == before.hidden_frames + 1
+      and @recent_hits == before.recent_hits
+      and identical(@motion.position, predicted)
+      and identical(@motion.velocity, before.motion.velocity)
+      and identical(@history, before.history)
   }
 }
 
@@ -105,12 +110,20 @@ pub spec fn Blob.hits_in_window(self, frame: Size, settings: Settings) -> [Size]
 }
 
 // It was first detected in this frame, and is exactly at its point.
-pub spec fn Blob.is_newborn(self, frame: Size, points: [Point]) -> Bool {
+pub spec fn Blob.is_newborn(self, frame: Size, points: [Point], settings: Settings) -> Bool {
   @detection is some(index)
     and index < points.size
     and identical(@motion.position, points[index])
+    and identical(@motion.velocity, settings.initial_velocity)
+    and @history.is_only(frame, points[index])
     and @recent_hits == [frame]
     and @hidden_frames == 0
+}
+
+// It hasn't missed more frames in a row than it may.
+pub spec fn Blob.may_stay(self, settings: Settings) -> Bool {
+  @hidden_frames <= settings.max_hidden_frames
+    and if @id is none { @hidden_frames + settings.min_hits <= settings.recent_frames }
 }
 
 // Its hits are in order, with none repeated, and are all earlier than `frame`.

@@ -36,3 +36,23 @@ pub fn add_hit(edit history: History, frame: Size, position: Point) {
   history.path_length += (position - history.last_position).length()
   history.last_position = position
 }
+
+// It covers just one detection.
+pub spec fn History.is_only(self, frame: Size, position: Point) -> Bool {
+  @first_frame == frame
+    and @last_frame == frame
+    and @hits == 1
+    and identical(@first_position, position)
+    and identical(@last_position, position)
+    and @path_length == 0.0
+}
+
+// It covers what `before` does, and one more detection.
+pub spec fn History.extends(self, before: History, frame: Size, position: Point) -> Bool {
+  @first_frame == before.first_frame
+    and @last_frame == frame
+    and @hits == before.hits + 1
+    and identical(@first_position, before.first_position)
+    and identical(@last_position, position)
+    and identical(@path_length, before.path_length + (position - before.last_position).length())
+}

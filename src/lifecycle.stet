@@ -30,7 +30,7 @@ pub fn step(edit blobs: List<Blob>, edit next_id: Id, input: Input) -> List<Blob
 
   // An announced blob either stays, or is returned because it has been hidden for too long.
   spec max_hidden = input.settings.max_hidden_frames
-  claim every blob in blobs { blob.hidden_frames <= max_hidden }
+  claim every blob in blobs { blob.may_stay(input.settings) }
   claim every before in old blobs {
     if before.id is some(id) { has_id(blobs, id) or has_id(result, id) }
   }
@@ -161,7 +161,7 @@ pub spec fn continues(blob: Blob, before: Blob, input: Input) -> Bool {
 }
 
 pub spec fn is_newborn(blob: Blob, input: Input) -> Bool {
-  blob.is_newborn(input.frame, input.points)
+  blob.is_newborn(input.frame, input.points, input.settings)
 }
 
 // A blob keeps the identifier that it had. If it had none, it gets a new one just if it was
