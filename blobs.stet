@@ -7,7 +7,9 @@ pub module
 
 import ./src/blob { Blob }
 import ./src/history
-import ./src/lifecycle { has_distinct_ids, has_id }
+import ./src/lifecycle {
+  Input, are_announced, has_distinct_ids, has_id, is_moved_on, leaving, staying,
+}
 import ./src/point
 import ./src/settings
 
@@ -139,11 +141,22 @@ pub fn Tracker.update(edit self, points: [Point]) -> Frame fails BadPoint {
     }
   }
 
+  // Every blob, tentative or not, is moved on, and then dropped or announced as soon as that's due.
+  claim if succeeds {
+    any moved: List<Blob> {
+      is_moved_on(moved, old @blobs, Input { frame: result.number, points, settings: @settings })
+        and are_announced(@blobs, staying(moved, @settings), old @next_id, @next_id, @settings)
+        and are_summaries_of(result.ended, leaving(moved, @settings))
+    }
+  }
+
+  claim if succeeds { are_reports_of(result.tracks, @blobs, old @next_id) }
+
   if points.find_where(each => not point.is_finite(each)) is some(index) { fail BadPoint { index } }
 
   number = @frame_count
   first_new_id = @next_id
-  input = lifecycle.Input { frame: number, points, settings: @settings }
+  input = Input { frame: number, points, settings: @settings }
   ended = lifecycle.step(edit @blobs, edit @next_id, input).filter_map(summary_of)
   @frame_count += 1
 
@@ -155,10 +168,7 @@ pub fn Tracker.update(edit self, points: [Point]) -> Frame fails BadPoint {
 pub fn Tracker.finish(edit self) -> List<Summary> {
   claim @blobs.is_empty() and has_no_repeats(result)
   claim every id: Id { summarizes(result, id) == (old self).has(id) }
-  claim every summary in result {
-    any before in old @blobs { is_summary_of(summary, before) }
-  }
-
+  claim are_summaries_of(result, old @blobs)
   claim @frame_count == old @frame_count and @next_id == old @next_id
 
   ended = @blobs.filter_map(summary_of)
@@ -189,8 +199,28 @@ spec fn summarizes(summaries: [Summary], id: Id) -> Bool {
   any summary in summaries { summary.id == id }
 }
 
-spec fn is_summary_of(summary: Summary, blob: Blob) -> Bool {
-  blob.id == summary.id and identical(summary.history, blob.history)
+spec fn announced(blobs: [Blob]) -> [Blob] { blobs.filter(blob => blob.id is not none) }
+
+// There's a summary for each blob that was announced, in the same order.
+spec fn are_summaries_of(summaries: [Summary], blobs: [Blob]) -> Bool {
+  summaries.size == announced(blobs).size and every at, blob in announced(blobs) {
+    blob.id == summaries[at].id and identical(summaries[at].history, blob.history)
+  }
+}
+
+// There's a track for each blob that's announced, in the same order.
+spec fn are_reports_of(tracks: [Track], blobs: [Blob], first_new_id: Id) -> Bool {
+  tracks.size == announced(blobs).size
+    and every at, blob in announced(blobs) { is_report_of(tracks[at], blob, first_new_id) }
+}
+
+spec fn is_report_of(track: Track, blob: Blob, first_new_id: Id) -> Bool {
+  blob.id == track.id
+    and track.is_new == (track.id >= first_new_id)
+    and track.detection == blob.detection
+    and track.hidden_frames == blob.hidden_frames
+    and identical(track.position, blob.motion.position)
+    and identical(track.velocity, blob.motion.velocity)
 }
 
 spec fn has_no_repeats(summaries: [Summary]) -> Bool {

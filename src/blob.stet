@@ -63,16 +63,16 @@ pub fn Blob.is_gone(self, settings: Settings) -> Bool {
     or (@id is none and @hidden_frames > settings.recent_frames - settings.min_hits)
 }
 
-// It's as it was `before`, but has an identifier from `first_new_id` up if it was ready for one.
-pub spec fn Blob.is_after_announcing(
-  self,
-  before: Blob,
-  first_new_id: Id,
-  settings: Settings,
-) -> Bool {
+// It's tentative, has just been detected, and has enough recent hits.
+pub spec fn Blob.has_earned_id(self, settings: Settings) -> Bool {
+  @id is none and @detection is not none and @recent_hits.size >= settings.min_hits
+}
+
+// It's as it was `before`, but has the identifier `next_id` if it had earned one.
+pub spec fn Blob.is_after_announcing(self, before: Blob, next_id: Int, settings: Settings) -> Bool {
   identical(self, Blob { ..before, id: @id })
-    and if before.is_ready(settings) {
-      @id is some(id) and id >= first_new_id
+    and if before.has_earned_id(settings) {
+      @id is some(id) and id == next_id
     } else {
       @id == before.id
     }

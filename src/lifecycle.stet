@@ -44,11 +44,21 @@ pub fn step(edit blobs: List<Blob>, edit next_id: Id, input: Input) -> List<Blob
     }
   }
 
+  claim any moved: List<Blob> {
+    is_moved_on(moved, old blobs, input)
+      and are_announced(blobs, staying(moved, input.settings), old next_id, next_id, input.settings)
+      and identical(result, leaving(moved, input.settings))
+  }
+
   picks = pairing.pair(blobs.map(prediction_of), input.points, input.settings.max_distance)
   advance(edit blobs, picks, input)
   start(edit blobs, picks, input)
+  spec moved = blobs
+  prove is_moved_on(moved, old blobs, input)
   gone = remove_gone(edit blobs, input.settings)
   announce(edit blobs, edit next_id, input.settings)
+  prove are_announced(blobs, staying(moved, input.settings), old next_id, next_id, input.settings)
+  prove identical(gone, leaving(moved, input.settings))
   gone
 }
 
@@ -93,6 +103,7 @@ fn start(edit blobs: List<Blob>, picks: [Size?], input: Input) {
   claim has_distinct_detections(blobs)
   claim blobs.size >= count and every at in 0..count { identical(blobs[at], (old blobs)[at]) }
   claim every at in count..blobs.size { blobs[at].id is none and is_newborn(blobs[at], input) }
+  claim every index in 0..input.points.size { has_detection(blobs, index) }
 
   var is_taken = List.filled(input.points.size, false)
   for at, pick in picks {
@@ -100,11 +111,16 @@ fn start(edit blobs: List<Blob>, picks: [Size?], input: Input) {
       if picks[i] is some(index) { is_taken.get(index) == true }
     }
 
+    invariant every index, taken in is_taken {
+      if taken { has_detection(blobs, index) }
+    }
+
     if pick is some(index) { is_taken[index] = true }
   }
 
   for index, point in input.points {
     invariant every at in count..blobs.size { blobs[at].detection is some(taken) and taken < index }
+    invariant every i in 0..index { has_detection(blobs, i) }
 
     if not is_taken[index] {
       blobs.push(Blob.new(input.frame, index, point, input.settings))
@@ -113,6 +129,9 @@ fn start(edit blobs: List<Blob>, picks: [Size?], input: Input) {
 }
 
 fn remove_gone(edit blobs: List<Blob>, settings: Settings) -> List<Blob> {
+  claim identical(blobs, staying(old blobs, settings))
+  claim identical(result, leaving(old blobs, settings))
+
   gone = blobs.filter(blob => blob.is_gone(settings))
   blobs.retain(blob => not blob.is_gone(settings))
   gone
@@ -122,11 +141,11 @@ fn remove_gone(edit blobs: List<Blob>, settings: Settings) -> List<Blob> {
 fn announce(edit blobs: [Blob], edit next_id: Id, settings: Settings) {
   proved require has_distinct_ids(blobs, next_id)
   claim has_distinct_ids(blobs, next_id) and next_id >= old next_id
-  claim every at, blob in blobs {
-    blob.is_after_announcing((old blobs)[at], old next_id, settings)
-  }
+  claim are_announced(blobs, old blobs, old next_id, next_id, settings)
 
-  for edit blob in blobs {
+  for at, edit blob in blobs {
+    invariant next_id == old next_id + earned_ids((old blobs)[..at], settings)
+
     if blob.is_ready(settings) {
       blob.announce(next_id)
       next_id += 1
@@ -154,6 +173,51 @@ pub spec fn has_distinct_detections(blobs: [Blob]) -> Bool {
 
 pub spec fn has_id(blobs: [Blob], id: Id) -> Bool {
   any blob in blobs { blob.id == id }
+}
+
+spec fn has_detection(blobs: [Blob], index: Size) -> Bool {
+  any blob in blobs { blob.detection == index }
+}
+
+// Each blob has carried on for a frame, and each point has either joined just one of them or
+// started a new one. None has been dropped or announced yet.
+pub spec fn is_moved_on(moved: [Blob], before: [Blob], input: Input) -> Bool {
+  moved.size >= before.size
+    and (every at in 0..before.size {
+      moved[at].id == before[at].id and continues(moved[at], before[at], input)
+    })
+    and (every at in before.size..moved.size {
+      moved[at].id is none and is_newborn(moved[at], input)
+    })
+    and (every index in 0..input.points.size { has_detection(moved, index) })
+    and has_distinct_detections(moved)
+}
+
+pub spec fn staying(blobs: [Blob], settings: Settings) -> [Blob] {
+  blobs.filter(blob => blob.may_stay(settings))
+}
+
+pub spec fn leaving(blobs: [Blob], settings: Settings) -> [Blob] {
+  blobs.filter(blob => not blob.may_stay(settings))
+}
+
+// The blobs that had earned identifiers got those from `first_id` up to `next_id`, oldest first.
+pub spec fn are_announced(
+  blobs: [Blob],
+  before: [Blob],
+  first_id: Id,
+  next_id: Id,
+  settings: Settings,
+) -> Bool {
+  blobs.size == before.size
+    and next_id == first_id + earned_ids(before, settings)
+    and every at, blob in blobs {
+      blob.is_after_announcing(before[at], first_id + earned_ids(before[..at], settings), settings)
+    }
+}
+
+spec fn earned_ids(blobs: [Blob], settings: Settings) -> Int {
+  blobs.count(blob => blob.has_earned_id(settings))
 }
 
 pub spec fn continues(blob: Blob, before: Blob, input: Input) -> Bool {
