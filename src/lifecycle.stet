@@ -2,14 +2,15 @@
 
 import ./blob { Blob, Id }
 import ./pairing { Prediction }
-import ./point { Point }
+import ./point { Point, are_finite }
 import ./settings { Settings }
 
 // One frame's number and detections, and the settings to treat them by.
 pub data Input { frame: Size, points: [Point], settings: Settings }
 
-// Moves the blobs on by a frame, and returns those that are gone. The points have to be finite.
+// Moves the blobs on by a frame, and returns those that are gone.
 pub fn step(edit blobs: List<Blob>, edit next_id: Id, input: Input) -> List<Blob> {
+  proved require are_finite(input.points)
   proved require has_distinct_ids(blobs, next_id)
   proved require every blob in blobs { blob.has_hits_before(input.frame) }
   claim has_distinct_ids(blobs, next_id) and next_id >= old next_id

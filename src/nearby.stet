@@ -3,7 +3,9 @@
 // The points are cut into upright strips, each at most that distance wide and sorted by y. Unlike a
 // grid, that needs no arithmetic that could overflow for points that are far apart.
 
-import ./point { Limit, Point, is_within, squared_distance }
+part nearby_proofs
+
+import ./point { Limit, Point, are_finite, is_within, squared_distance, squared_gap }
 
 // `index` is the point's position in the list that was given.
 data Entry { point: Point, index: Size }
@@ -11,20 +13,20 @@ data Entry { point: Point, index: Size }
 // The entries in `start..end`, whose least x is `left` and whose greatest is `right`.
 data Strip { left: F64, right: F64, start: Size, end: Size }
 
+// A point that was found, and its squared distance.
+pub data Neighbor { index: Size, squared: F64 }
+
 pub type Nearby {
   pub readonly points: [Point],
   pub readonly limit: Limit,
   entries: List<Entry>,
   strips: List<Strip>,
 }
-  claim every entry in @entries { entry.is_from(@points) }
+  claim lists_each_point(@entries, @points)
+  claim are_strips_of(@strips, @entries, @entries.size)
 
-spec fn Entry.is_from(self, points: [Point]) -> Bool {
-  @index < points.size and identical(@point, points[@index])
-}
-
-// The points have to be finite.
 pub fn Nearby.new(points: [Point], limit: Limit) -> Nearby {
+  proved require are_finite(points)
   claim identical(result.points, points) and identical(result.limit, limit)
 
   var entries = List.filled_by(points.size, index => Entry { point: points[index], index })
@@ -32,39 +34,135 @@ pub fn Nearby.new(points: [Point], limit: Limit) -> Nearby {
 
   var strips = List<Strip>(), start = 0
   while start < entries.size {
+    invariant lists_each_point(entries, points)
+    invariant are_strips_of(strips, entries, start)
+    invariant every j in start..entries.size {
+      every i in start..j { entries[i].point.x <= entries[j].point.x }
+    }
+
+    invariant every strip in strips {
+      every at in start..entries.size { strip.right <= entries[at].point.x }
+    }
+
     decreases entries.size - start
 
     left = entries[start].point.x
     var end = start + 1
     while end < entries.size and not is_far_below(left, entries[end].point.x, limit) { end += 1 }
     strips.push(Strip { left, right: entries[end - 1].point.x, start, end })
-    entries[start..end].sort_by(entry => entry.point.y)
+    sort_strip(edit entries, start, end)
     start = end
   }
 
   Nearby { points, limit, entries, strips }
 }
 
-// Calls `visit` with the index and the squared distance of each point that's within the limit.
-pub fn Nearby.each_near(self, center: Point, visit: fn(Size, F64)) {
-  first_strip = @strips.partition_point(strip => is_far_below(strip.right, center.x, @limit))
-  for strip in @strips[first_strip..] {
-    if is_far_below(center.x, strip.left, @limit) { break }
+fn sort_strip(edit entries: [Entry], start: Size, end: Size) {
+  proved require start <= end <= entries.size
+  proved require every entry in entries { entry.point.y.is_finite() }
+  claim every at, entry in entries {
+    if at < start or at >= end { identical(entry, (old entries)[at]) }
+  }
 
-    entries = @entries[strip.start..strip.end]
-    first = entries.partition_point(entry => is_far_below(entry.point.y, center.y, @limit))
-    for entry in entries[first..] {
-      if is_far_below(center.y, entry.point.y, @limit) { break }
+  claim every at in start..end {
+    any was in start..end { identical(entries[at], (old entries)[was]) }
+  }
 
-      squared = squared_distance(center, entry.point)
-      if squared <= @limit * @limit { visit(entry.index, squared) }
+  claim every was in start..end {
+    any at in start..end { identical(entries[at], (old entries)[was]) }
+  }
+
+  claim every j in start..end {
+    every i in start..j { entries[i].point.y <= entries[j].point.y }
+  }
+
+  entries[start..end].sort_by(entry => entry.point.y)
+}
+
+// Replaces the contents of `found` with the points that are within the limit of `center`.
+pub fn Nearby.find_near(self, center: Point, edit found: List<Neighbor>) {
+  claim every neighbor in found { is_neighbor(neighbor, center, @points, @limit) }
+  claim every index, point in @points {
+    if is_within(center, point, @limit) { has_index(found, index) }
+  }
+
+  found.clear()
+  first = @strips.partition_point(strip => is_far_below(strip.right, center.x, @limit))
+  proof left_strips_are_out_of_reach(self, center, first)
+  for at in first..@strips.size {
+    invariant every neighbor in found { is_neighbor(neighbor, center, @points, @limit) }
+    invariant every i in 0..at {
+      has_all_near(found, @strips[i].entries_in(@entries), center, @limit)
     }
+
+    strip = @strips[at]
+    if is_far_above(strip.left, center.x, @limit) {
+      proof right_strips_are_out_of_reach(self, center, at)
+      break
+    }
+
+    @search_strip(strip, center, edit found)
   }
 }
 
-// This compares squares so that it rounds as the full test does, and never skips a point that the
-// full test would accept.
-fn is_far_below(low: F64, high: F64, limit: Limit) -> Bool {
-  gap = high - low
+fn Nearby.search_strip(self, strip: Strip, center: Point, edit found: List<Neighbor>) {
+  proved require strip.describes(@entries)
+  proved require every neighbor in found { is_neighbor(neighbor, center, @points, @limit) }
+  claim every neighbor in found { is_neighbor(neighbor, center, @points, @limit) }
+  claim every index: Size {
+    if has_index(old found, index) { has_index(found, index) }
+  }
+
+  claim has_all_near(found, strip.entries_in(@entries), center, @limit)
+
+  entries = @entries[strip.start..strip.end]
+  first = entries.partition_point(entry => is_far_below(entry.point.y, center.y, @limit))
+  prove every i in 0..first { not is_within(center, entries[i].point, @limit) } by {
+    lower_is_far_too(entries[i].point.y, entries[first - 1].point.y, center.y, @limit)
+    far_is_not_within(center, entries[i].point, @limit)
+  }
+
+  for at in first..entries.size {
+    invariant every neighbor in found { is_neighbor(neighbor, center, @points, @limit) }
+    invariant every index: Size {
+      if has_index(old found, index) { has_index(found, index) }
+    }
+
+    invariant has_all_near(found, entries[..at], center, @limit)
+
+    entry = entries[at]
+    if is_far_above(entry.point.y, center.y, @limit) {
+      prove every i in at..entries.size { not is_within(center, entries[i].point, @limit) } by {
+        higher_is_far_too(entries[i].point.y, entry.point.y, center.y, @limit)
+        far_is_not_within(center, entries[i].point, @limit)
+      }
+
+      break
+    }
+
+    squared = squared_distance(center, entry.point)
+    if squared <= @limit * @limit { found.push(Neighbor { index: entry.index, squared }) }
+  }
+}
+
+// These subtract and compare squares just as the full test does, so that they round in the same
+// way, and never skip a point that it would accept.
+fn is_far_below(value: F64, center: F64, limit: Limit) -> Bool {
+  gap = center - value
   gap > 0.0 and gap * gap > limit * limit
+}
+
+fn is_far_above(value: F64, center: F64, limit: Limit) -> Bool {
+  gap = center - value
+  gap < 0.0 and gap * gap > limit * limit
+}
+
+pub spec fn is_neighbor(neighbor: Neighbor, center: Point, points: [Point], limit: F64) -> Bool {
+  neighbor.index < points.size
+    and is_within(center, points[neighbor.index], limit)
+    and identical(neighbor.squared, squared_gap(center, points[neighbor.index]))
+}
+
+pub spec fn has_index(found: [Neighbor], index: Size) -> Bool {
+  any neighbor in found { neighbor.index == index }
 }

@@ -1,9 +1,9 @@
 import random
 
 fn found_near(points: [Point], center: Point, limit: Limit) -> List<Int> {
-  var found = List<Int>()
-  Nearby.new(points, limit).each_near(center, (index, _) => found.push(index))
-  found.sorted()
+  var found = List<Neighbor>()
+  Nearby.new(points, limit).find_near(center, edit found)
+  found.map(neighbor => Int(neighbor.index)).sorted()
 }
 
 // The plain version measures to every point.

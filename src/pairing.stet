@@ -1,8 +1,8 @@
 // Decides which detection each track takes in one frame.
 
 import ./assignment { Cost, Offer, Row }
-import ./nearby { Nearby }
-import ./point { Limit, Point, is_within, squared_distance }
+import ./nearby { Nearby, Neighbor }
+import ./point { Limit, Point, are_finite, is_within, squared_distance }
 
 // The solver's costs are whole numbers, and this is the cost of a pairing at the distance limit.
 const full_cost = 1 << 56
@@ -11,8 +11,9 @@ const full_cost = 1 << 56
 pub data Prediction { position: Point, is_announced: Bool }
 
 // Returns the index in `points` that each prediction is paired with, if any, at the lowest total
-// cost. A pairing costs its squared distance. The points have to be finite.
+// cost. A pairing costs its squared distance.
 pub fn pair(predictions: [Prediction], points: [Point], limit: Limit) -> List<Size?> {
+  proved require are_finite(points)
   claim result.size == predictions.size
   claim every at, pick in result {
     if pick is some(index) { is_in_reach(index, predictions[at].position, points, limit) }
@@ -24,9 +25,19 @@ pub fn pair(predictions: [Prediction], points: [Point], limit: Limit) -> List<Si
 
   nearby = Nearby.new(points, limit)
   unit = cost_unit(predictions, points, limit)
-  rows = predictions.map(predicted => {
-    Row { offers: offers_for(predicted.position, nearby, unit), skip_cost: miss_cost(predicted) }
-  })
+  var rows = List<Row>(), found = List<Neighbor>()
+  rows.reserve(predictions.size)
+  for predicted in predictions {
+    invariant every at, row in rows {
+      every offer in row.offers {
+        is_in_reach(offer.column, predictions[at].position, points, limit)
+      }
+    }
+
+    nearby.find_near(predicted.position, edit found)
+    offers = found.map(each => Offer { column: each.index, cost: to_cost(each.squared / unit) })
+    rows.push(Row { offers, skip_cost: miss_cost(predicted) })
+  }
 
   assignment.solve(rows, points.size).map(pick => pick?.column)
 }
@@ -35,23 +46,6 @@ pub fn pair(predictions: [Prediction], points: [Point], limit: Limit) -> List<Si
 // or else a stray detection beside a blob would start a track that competes for its identity.
 fn miss_cost(predicted: Prediction) -> Cost {
   if predicted.is_announced { 2 * (full_cost + 1) } else { full_cost + 1 }
-}
-
-fn offers_for(predicted: Point, nearby: Nearby, unit: F64) -> List<Offer> {
-  claim every offer in result {
-    is_in_reach(offer.column, predicted, nearby.points, nearby.limit)
-  }
-
-  var offers = List<Offer>()
-  nearby.each_near(predicted, (column, squared) => {
-    invariant every offer in offers {
-      is_in_reach(offer.column, predicted, nearby.points, nearby.limit)
-    }
-
-    offers.push(Offer { column, cost: to_cost(squared / unit) })
-  })
-
-  offers
 }
 
 pub spec fn is_in_reach(index: Size, predicted: Point, points: [Point], limit: F64) -> Bool {

@@ -12,7 +12,13 @@ pub fn is_finite(point: Point) -> Bool { point.x.is_finite() and point.y.is_fini
 
 pub fn squared_distance(a: Point, b: Point) -> F64 { (a - b).length_squared() }
 
+pub spec fn are_finite(points: [Point]) -> Bool {
+  every point in points { point.x.is_finite() and point.y.is_finite() }
+}
+
 // What "within the distance limit" means in the claims.
-pub spec fn is_within(a: Point, b: Point, limit: F64) -> Bool {
-  (a.x - b.x) * (a.x - b.x) + (a.y - b.y) * (a.y - b.y) <= limit * limit
+pub spec fn is_within(a: Point, b: Point, limit: F64) -> Bool { squared_gap(a, b) <= limit * limit }
+
+pub spec fn squared_gap(a: Point, b: Point) -> F64 {
+  (a.x - b.x) * (a.x - b.x) + (a.y - b.y) * (a.y - b.y)
 }
