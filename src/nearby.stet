@@ -5,6 +5,7 @@
 
 part nearby_proofs
 
+import ./float_order { squares_keep_order }
 import ./point { Limit, Point, are_finite, is_within, squared_distance, squared_gap }
 
 // `index` is the point's position in the list that was given.

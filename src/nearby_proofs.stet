@@ -108,14 +108,3 @@ proof fn far_is_not_within(center: Point, point: Point, limit: Limit) {
     or is_far_above(point.y, center.y, limit)
   claim not is_within(center, point, limit)
 }
-
-// This holds despite rounding, and even if a square overflows.
-proof fn squares_keep_order(small: F64, large: F64) {
-  require 0.0 < small <= large
-  claim small * small <= large * large
-
-  if large.is_finite() {
-    prove small * small <= small * large
-    prove small * large <= large * large
-  }
-}

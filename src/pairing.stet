@@ -1,8 +1,10 @@
 // Decides which detection each track takes in one frame.
 
 import ./assignment { Cost, Offer, Row }
+import ./bounds
+import ./float_order { products_keep_order }
 import ./nearby { Nearby, Neighbor }
-import ./point { Limit, Point, are_finite, is_within, squared_distance }
+import ./point { Limit, Point, are_finite, is_within, squared_gap }
 
 // The solver's costs are whole numbers, and this is the cost of a pairing at the distance limit.
 const full_cost = 1 << 56
@@ -56,16 +58,40 @@ pub spec fn is_in_reach(index: Size, predicted: Point, points: [Point], limit: F
 // dwarfs the whole scene, which would round every cost to 0. A unit that's more than all of the
 // pairings could add up to then leads to the same choices, and keeps the detail.
 fn cost_unit(predictions: [Prediction], points: [Point], limit: Limit) -> F64 {
-  scene = predictions.map(predicted => predicted.position) + points
-  var low = scene.first() else return limit * limit
-  var high = low
-  for point in scene {
-    low = Point { x: min(low.x, point.x), y: min(low.y, point.y) }
-    high = Point { x: max(high.x, point.x), y: max(high.y, point.y) }
+  claim is_fair_unit(result, predictions, points, limit)
+
+  ceiling =
+    bounds.squared_distance_ceiling(predictions.map(predicted => predicted.position), points)
+  (longest, count) = (max(ceiling, F64.smallest_normal()), F64(predictions.size + 1))
+  unit = longest * count
+  if not (unit < limit * limit) { return limit * limit }
+
+  prove count >= 1.0 and count.is_finite()
+  prove longest.is_finite() and ceiling.is_finite()
+  prove longest * 1.0 <= longest * count
+  prove unit > 0.0
+  prove every predicted in predictions {
+    every point in points { squared_gap(predicted.position, point) * count <= unit }
+  } by {
+    prove squared_gap(predicted.position, point) <= ceiling
+    products_keep_order(squared_gap(predicted.position, point), longest, count)
   }
 
-  longest = max(squared_distance(low, high), F64.smallest_normal())
-  min(limit * limit, longest * F64(predictions.size + 1))
+  unit
+}
+
+pub spec fn is_fair_unit(
+  unit: F64,
+  predictions: [Prediction],
+  points: [Point],
+  limit: F64,
+) -> Bool {
+  identical(unit, limit * limit)
+    or (0.0 < unit < limit * limit and every predicted in predictions {
+      every point in points {
+        squared_gap(predicted.position, point) * F64(predictions.size + 1) <= unit
+      }
+    })
 }
 
 fn to_cost(fraction: F64) -> Cost {
