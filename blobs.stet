@@ -8,7 +8,7 @@ pub module
 import ./src/blob { Blob }
 import ./src/history
 import ./src/lifecycle {
-  Input, are_announced, has_distinct_ids, has_id, is_moved_on, leaving, staying,
+  Input, are_announced, has_distinct_ids, has_id, is_moved_on, is_paired_cheapest, leaving, staying,
 }
 import ./src/point
 import ./src/settings
@@ -141,10 +141,13 @@ pub fn Tracker.update(edit self, points: [Point]) -> Frame fails BadPoint {
     }
   }
 
-  // Every blob, tentative or not, is moved on, and then dropped or announced as soon as that's due.
+  // Every blob, tentative or not, is moved on by the cheapest pairing, and then dropped or
+  // announced as soon as that's due.
+  spec given = Input { frame: old @frame_count, points, settings: old @settings }
   claim if succeeds {
     any moved: List<Blob> {
-      is_moved_on(moved, old @blobs, Input { frame: result.number, points, settings: @settings })
+      is_moved_on(moved, old @blobs, given)
+        and is_paired_cheapest(moved, old @blobs, given)
         and are_announced(@blobs, staying(moved, @settings), old @next_id, @next_id, @settings)
         and are_summaries_of(result.ended, leaving(moved, @settings))
     }

@@ -47,15 +47,20 @@ pub fn step(edit blobs: List<Blob>, edit next_id: Id, input: Input) -> List<Blob
 
   claim any moved: List<Blob> {
     is_moved_on(moved, old blobs, input)
+      and is_paired_cheapest(moved, old blobs, input)
       and are_announced(blobs, staying(moved, input.settings), old next_id, next_id, input.settings)
       and identical(result, leaving(moved, input.settings))
   }
 
-  picks = pairing.pair(blobs.map(prediction_of), input.points, input.settings.max_distance)
+  predictions = blobs.map(prediction_of)
+  prove identical(predictions, expected(blobs))
+  picks = pairing.pair(predictions, input.points, input.settings.max_distance)
   advance(edit blobs, picks, input)
   start(edit blobs, picks, input)
   spec moved = blobs
   prove is_moved_on(moved, old blobs, input)
+  prove moved[..picks.size].map(blob => blob.detection) == picks
+  prove is_paired_cheapest(moved, old blobs, input)
   gone = remove_gone(edit blobs, input.settings)
   announce(edit blobs, edit next_id, input.settings)
   prove are_announced(blobs, staying(moved, input.settings), old next_id, next_id, input.settings)
@@ -192,6 +197,25 @@ pub spec fn is_moved_on(moved: [Blob], before: [Blob], input: Input) -> Bool {
     })
     and (every index in 0..input.points.size { has_detection(moved, index) })
     and has_distinct_detections(moved)
+}
+
+// No other way to share out the points among the blobs that were there `before` would cost less.
+pub spec fn is_paired_cheapest(moved: [Blob], before: [Blob], input: Input) -> Bool {
+  moved.size >= before.size
+    and pairing.is_cheapest(
+      moved[..before.size].map(blob => blob.detection),
+      expected(before),
+      input.points,
+      input.settings.max_distance,
+    )
+}
+
+// Each blob is expected to keep its velocity, and counts as announced even while it's hidden.
+spec fn expected(blobs: [Blob]) -> [Prediction] {
+  blobs.map(blob => Prediction {
+    position: blob.motion.position + blob.motion.velocity,
+    is_announced: blob.id is not none,
+  })
 }
 
 pub spec fn staying(blobs: [Blob], settings: Settings) -> [Blob] {

@@ -1,5 +1,7 @@
 // Decides which detection each track takes in one frame.
 
+part pairing_proofs
+
 import ./assignment { Cost, Offer, Row }
 import ./bounds
 import ./float_order { products_keep_order }
@@ -16,42 +18,60 @@ pub data Prediction { position: Point, is_announced: Bool }
 // cost. A pairing costs its squared distance.
 pub fn pair(predictions: [Prediction], points: [Point], limit: Limit) -> List<Size?> {
   proved require are_finite(points)
-  claim result.size == predictions.size
-  claim every at, pick in result {
-    if pick is some(index) { is_in_reach(index, predictions[at].position, points, limit) }
+  claim is_pairing(result, predictions, points, limit)
+  claim is_cheapest(result, predictions, points, limit)
+
+  unit = cost_unit(predictions, points, limit)
+  rows = rows_for(predictions, points, limit, unit)
+  offers = assignment.solve(rows, points.size)
+  picks = offers.map(offer => offer?.column)
+
+  prove is_pairing(picks, predictions, points, limit)
+  prove every other: List<Size?> {
+    if is_pairing(other, predictions, points, limit) {
+      total_cost(picks, predictions, points, unit) <= total_cost(other, predictions, points, unit)
+    }
+  } by {
+    pairing_is_allowed(rows, other, predictions, points, limit, unit)
+    costs_agree(
+      rows,
+      as_offers(other, predictions, points, unit),
+      other,
+      predictions,
+      points,
+      limit,
+      unit,
+    )
+    costs_agree(rows, offers, picks, predictions, points, limit, unit)
   }
 
-  claim every j in 0..result.size {
-    every i in 0..j { result[i] is none or result[i] != result[j] }
-  }
+  picks
+}
+
+// Offers each prediction the points that are within the limit.
+fn rows_for(predictions: [Prediction], points: [Point], limit: Limit, unit: F64) -> List<Row> {
+  proved require are_finite(points)
+  claim are_rows_for(result, predictions, points, limit, unit)
 
   nearby = Nearby.new(points, limit)
-  unit = cost_unit(predictions, points, limit)
   var rows = List<Row>(), found = List<Neighbor>()
   rows.reserve(predictions.size)
-  for predicted in predictions {
-    invariant every at, row in rows {
-      every offer in row.offers {
-        is_in_reach(offer.column, predictions[at].position, points, limit)
-      }
-    }
+  for at, predicted in predictions {
+    invariant rows.size == at
+    invariant every i, row in rows { is_row_for(row, predictions[i], points, limit, unit) }
 
     nearby.find_near(predicted.position, edit found)
     offers = found.map(each => Offer { column: each.index, cost: to_cost(each.squared / unit) })
     rows.push(Row { offers, skip_cost: miss_cost(predicted) })
   }
 
-  assignment.solve(rows, points.size).map(pick => pick?.column)
+  rows
 }
 
 // Going without a detection costs more than any pairing. It costs an announced track twice as much,
 // or else a stray detection beside a blob would start a track that competes for its identity.
 fn miss_cost(predicted: Prediction) -> Cost {
   if predicted.is_announced { 2 * (full_cost + 1) } else { full_cost + 1 }
-}
-
-pub spec fn is_in_reach(index: Size, predicted: Point, points: [Point], limit: F64) -> Bool {
-  index < points.size and is_within(predicted, points[index], limit)
 }
 
 // Returns the squared distance that costs `full_cost`. That's the squared limit, unless the limit
@@ -78,20 +98,6 @@ fn cost_unit(predictions: [Prediction], points: [Point], limit: Limit) -> F64 {
   }
 
   unit
-}
-
-pub spec fn is_fair_unit(
-  unit: F64,
-  predictions: [Prediction],
-  points: [Point],
-  limit: F64,
-) -> Bool {
-  identical(unit, limit * limit)
-    or (0.0 < unit < limit * limit and every predicted in predictions {
-      every point in points {
-        squared_gap(predicted.position, point) * F64(predictions.size + 1) <= unit
-      }
-    })
 }
 
 fn to_cost(fraction: F64) -> Cost {

@@ -1,0 +1,158 @@
+// Says what the cheapest pairing is, and why it's the solver's cheapest assignment.
+
+part of pairing
+
+// Each prediction has a point within the limit or has none, and no point is picked twice.
+pub spec fn is_pairing(
+  picks: [Size?],
+  predictions: [Prediction],
+  points: [Point],
+  limit: F64,
+) -> Bool {
+  picks.size == predictions.size
+    and (every at, pick in picks {
+      if pick is some(index) { is_in_reach(index, predictions[at].position, points, limit) }
+    })
+    and every j in 0..picks.size {
+      every i in 0..j { picks[i] is none or picks[i] != picks[j] }
+    }
+}
+
+pub spec fn is_in_reach(index: Size, predicted: Point, points: [Point], limit: F64) -> Bool {
+  index < points.size and is_within(predicted, points[index], limit)
+}
+
+// No pairing at all costs less than `picks`.
+pub spec fn is_cheapest(
+  picks: [Size?],
+  predictions: [Prediction],
+  points: [Point],
+  limit: F64,
+) -> Bool {
+  any unit: F64 {
+    is_fair_unit(unit, predictions, points, limit) and every other: List<Size?> {
+      if is_pairing(other, predictions, points, limit) {
+        total_cost(picks, predictions, points, unit) <= total_cost(other, predictions, points, unit)
+      }
+    }
+  }
+}
+
+// The unit is the squared limit, or else is so large that no saving in distance could pay for a
+// miss.
+spec fn is_fair_unit(unit: F64, predictions: [Prediction], points: [Point], limit: F64) -> Bool {
+  identical(unit, limit * limit)
+    or (0.0 < unit < limit * limit and every predicted in predictions {
+      every point in points {
+        squared_gap(predicted.position, point) * F64(predictions.size + 1) <= unit
+      }
+    })
+}
+
+spec fn total_cost(picks: [Size?], predictions: [Prediction], points: [Point], unit: F64) -> Int {
+  if picks.size == 0 or picks.size != predictions.size { return 0 }
+  last = picks.size - 1
+  total_cost(picks[..last], predictions[..last], points, unit)
+    + cost_of(picks[last], predictions[last], points, unit)
+}
+
+// A point costs its squared distance, in 2^56ths of the unit and rounded down. Going without costs
+// just over the unit, or twice that if the track is announced.
+spec fn cost_of(pick: Size?, predicted: Prediction, points: [Point], unit: F64) -> Cost {
+  steps = 1 << 56
+  if pick is some(index) and index < points.size {
+    (squared_gap(predicted.position, points[index]) / unit * F64(steps)).to_int(0, steps) else steps
+  } else if predicted.is_announced {
+    2 * (steps + 1)
+  } else {
+    steps + 1
+  }
+}
+
+spec fn are_rows_for(
+  rows: [Row],
+  predictions: [Prediction],
+  points: [Point],
+  limit: F64,
+  unit: F64,
+) -> Bool {
+  rows.size == predictions.size
+    and every at, row in rows { is_row_for(row, predictions[at], points, limit, unit) }
+}
+
+// The row offers all of the points in reach and no others, and each choice has its right cost.
+spec fn is_row_for(
+  row: Row,
+  predicted: Prediction,
+  points: [Point],
+  limit: F64,
+  unit: F64,
+) -> Bool {
+  row.skip_cost == cost_of(none, predicted, points, unit)
+    and (every offer in row.offers {
+      is_in_reach(offer.column, predicted.position, points, limit)
+        and offer.cost == cost_of(offer.column, predicted, points, unit)
+    })
+    and every index in 0..points.size {
+      if is_in_reach(index, predicted.position, points, limit) {
+        any offer in row.offers { offer.column == index }
+      }
+    }
+}
+
+spec fn as_offers(
+  picks: [Size?],
+  predictions: [Prediction],
+  points: [Point],
+  unit: F64,
+) -> [Offer?] {
+  range_list(0, min(picks.size, predictions.size))
+    .map(at => as_offer(picks[at], predictions[at], points, unit))
+}
+
+spec fn as_offer(pick: Size?, predicted: Prediction, points: [Point], unit: F64) -> Offer? {
+  Offer { column: try pick, cost: cost_of(pick, predicted, points, unit) }
+}
+
+proof fn pairing_is_allowed(
+  rows: [Row],
+  picks: [Size?],
+  predictions: [Prediction],
+  points: [Point],
+  limit: F64,
+  unit: F64,
+) {
+  require are_rows_for(rows, predictions, points, limit, unit),
+    is_pairing(picks, predictions, points, limit)
+
+  spec offers = as_offers(picks, predictions, points, unit)
+  claim assignment.is_allowed(rows, offers)
+  claim every at, offer in offers { picks[at] == offer?.column }
+}
+
+proof fn costs_agree(
+  rows: [Row],
+  offers: [Offer?],
+  picks: [Size?],
+  predictions: [Prediction],
+  points: [Point],
+  limit: F64,
+  unit: F64,
+) {
+  require are_rows_for(rows, predictions, points, limit, unit), assignment.is_allowed(rows, offers)
+  require picks.size == offers.size, every at, offer in offers { picks[at] == offer?.column }
+  claim assignment.total_cost(rows, offers) == total_cost(picks, predictions, points, unit)
+
+  if rows.size > 0 {
+    last = rows.size - 1
+    costs_agree(
+      rows[..last],
+      offers[..last],
+      picks[..last],
+      predictions[..last],
+      points,
+      limit,
+      unit,
+    )
+  }
+}
