@@ -91,6 +91,10 @@ pub fn Tracker.update(edit self, points: [Point]) -> Frame fails BadPoint {
   // A frame is refused just if it has a bad point, and then nothing changes.
   claim fails == any each in points { not each.x.is_finite() or not each.y.is_finite() }
   claim if fails { identical(self, old self) }
+  claim if fails BadPoint(bad) {
+    bad.index < points.size and not point.are_finite([points[bad.index]])
+  }
+
   claim if succeeds {
     result.number == old @frame_count and @frame_count == result.number + 1
   }

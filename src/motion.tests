@@ -55,3 +55,23 @@ test "it agrees with a weighted least-squares line" (seed: Int) {
     expect is_close(motion.position, at(position)) and is_close(motion.velocity, at(velocity))
   }
 }
+
+// Random runs are short, and seldom have more than a few misses in a row.
+test "it still agrees after a long run and a long gap" {
+  smoothing = each(0.5, 0.99, 1.0)
+  var rng = random.new(1), motion = Motion.new(at(0.0), Point.zero())
+  var samples: List<(F64, F64)> = [(0.0, 0.0)]
+  for frame in 1..=3000 {
+    if 2000 <= frame < 3000 {
+      motion.coast()
+      continue
+    }
+
+    x = 10.0 * rng.normal()
+    motion.follow(at(x), smoothing)
+    samples.push((F64(frame), x))
+  }
+
+  (position, velocity) = fitted_line(samples, smoothing)
+  expect is_close(motion.position, at(position)) and is_close(motion.velocity, at(velocity))
+}

@@ -37,6 +37,13 @@ test "points can be as far apart as floats allow" {
   }
 }
 
+// Wider strips would give the same answers, but a search would measure to far more points.
+test "each strip is as wide as the limit allows, and no wider" {
+  points = List.filled_by(10, at => Point { x: F64(9 - at), y: 0.0 })
+  sides = Nearby.new(points, 3.0).strips.map(strip => (strip.left, strip.right))
+  expect sides == [(0.0, 3.0), (4.0, 7.0), (8.0, 9.0)]
+}
+
 // Tenths on a small lattice give repeated points, and distances that round to either side of the
 // limit. A width or a height of 1 puts all of the points in a line.
 test "it finds the same points as measuring to all of them" {

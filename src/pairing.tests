@@ -52,6 +52,12 @@ test "a huge limit doesn't blur small distances" {
   expect pair(predicted_at([0.0, 0.01, 0.02]), on_line([0.021, 0.001]), limit) == [1, none, 0]
 }
 
+test "a huge limit doesn't blur a large scene" {
+  xs = List.filled_by(200, at => F64(at))
+  picks = pair(predicted_at(xs), on_line(xs.reversed()), 1e100)
+  expect picks == List.filled_by(200, at => Size.of(199 - at))
+}
+
 test "points that are all in one place are all paired" {
   xs = [7.0; 3]
   expect pair(predicted_at(xs), on_line(xs), 1.0).filter_map(pick => pick).sorted() == [0, 1, 2]

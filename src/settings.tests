@@ -1,5 +1,16 @@
 const usual = Settings { max_distance: 10.0 }
 
+test "the defaults are those in the README" {
+  expect usual == Settings {
+    max_distance: 10.0,
+    min_hits: 3,
+    recent_frames: 5,
+    max_hidden_frames: 5,
+    smoothing: 0.5,
+    initial_velocity: Point.zero(),
+  }
+}
+
 test "settings at the ends of their ranges are accepted" {
   settings = Settings {
     max_distance: each(1e-100, 1e100),

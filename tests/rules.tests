@@ -83,8 +83,12 @@ fn history_of(hits: [(Int, Point)]) -> blobs.History {
   }
 }
 
+const rightward = Point { x: 1.0, y: 0.0 }
+const upward = Point { x: 0.0, y: 1.0 }
+
 test "positions stay finite at the ends of every range" (seed: Int) {
   values = [0.0, 5e-324, 1e-160, 1e-100, 1.0, 5e99, 1e100, 1e200, F64.max_value()]
+  (along, across) = each((rightward, upward), (upward, rightward))
   var rng = random.new(seed)
   var tracker = Tracker.new(Settings {
     max_distance: each(1e-100, 1.0, 1e100),
@@ -92,16 +96,17 @@ test "positions stay finite at the ends of every range" (seed: Int) {
     recent_frames: Int.max_value(),
     max_hidden_frames: Int.max_value(),
     smoothing: [0.0, 5e-324, 0.5, 1.0][rng.below(4)],
-    initial_velocity: Point { x: [0.0, 1e100, -1e100][rng.below(3)], y: 0.0 },
+    initial_velocity: along * [0.0, 1e100, -1e100][rng.below(3)],
   })
 
   for _ in 0..8 {
     points = List.filled_by(rng.below(4), _ => {
-      Point { x: values[rng.below(values.size)].copysign(rng.normal()), y: values[rng.below(3)] }
+      along * values[rng.below(values.size)].copysign(rng.normal()) + across * values[rng.below(3)]
     })
 
     for track in tracker.update(points).tracks {
       expect track.position.x.is_finite() and track.velocity.x.is_finite()
+      expect track.position.y.is_finite() and track.velocity.y.is_finite()
     }
   }
 
