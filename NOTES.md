@@ -10,6 +10,8 @@
   and it doesn't grow while the track is hidden.
 - **Are frames evenly spaced, and are points flat?** Both are assumed. Time is counted in frames,
   and a point has an x and a y.
+- **How long may a frame take?** The spec asks for the lowest total cost and sets no time limit, so
+  the search never gives up or settles for less. Its worst case is cubic, as README.md describes.
 
 ## Rules that must always hold
 1. A detection joins at most one track, and a track takes at most one detection in a frame.

@@ -58,9 +58,17 @@ are then paired at the lowest total cost. A pairing costs its squared distance, 
 that gets no point costs `max_distance` squared, and an announced one costs twice that. A point
 that's left over starts a tentative track, which you don't see until it's announced.
 
-Time and memory grow with the number of pairs that are within `max_distance`, so keep that near the
-most that a blob can stray from its prediction. On one core, bench/main.stet took about 2 µs a frame
-for 10 blobs, 0.5 ms for 1,000 and 0.1 s for 100,000. With every pair in reach, 1,000 took 60 ms.
+## Speed
+Keep `max_distance` near the most that a blob can stray from its prediction. Memory grows with the
+number of pairs that are within it. So does time, while most tracks can have their nearest point. On
+one core, bench/main.stet took about 1 µs a frame for 10 blobs, 0.25 ms for 1,000 and 50 ms for
+100,000. With every pair in reach, 1,000 took 30 ms.
+
+**A frame can take far longer** if many tracks are nearer to each other's points than to their own,
+as when a whole row is jolted. Time then grows with about the number of pairs times the number of
+tracks. For a row with every pair in reach that's cubic: 0.3 s for 500 blobs, 2 s for 1,000 and 20 s
+for 2,000. With two points in reach of each it can still be quadratic: 0.5 s for 10,000 and 2 s for
+20,000. If you can't trust the input, limit the number of points in a frame.
 
 ## What's proved
 For every call that returns:

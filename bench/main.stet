@@ -14,6 +14,16 @@ table Scene   | blob_count: Size | width: F64 | height: F64 | max_distance: F64 
   no_limit    | 1000             | 2e3        | 2e3         | 1e100             | 20
 }
 
+// The solver's worst frames: a row of blobs all move at once, by more than half of their spacing,
+// so that the search for each one's point goes back over all of the earlier ones.
+table Jolt            | blob_count: Size | spacing: F64 | shift: F64 | max_distance: F64 {
+  all_in_reach_500    | 500              | 1.0          | 500.0      | 1e5
+  all_in_reach_1000   | 1000             | 1.0          | 1000.0     | 1e5
+  all_in_reach_2000   | 2000             | 1.0          | 2000.0     | 1e5
+  two_in_reach_10_000 | 10_000           | 10.0         | 5.0001     | 12.0
+  two_in_reach_20_000 | 20_000           | 10.0         | 5.0001     | 12.0
+}
+
 fn time_per_frame(scene: Scene) -> Duration {
   var rng = random.new(1), tracker = Tracker.new(Settings { max_distance: scene.max_distance })
   paths = List.filled_by(scene.blob_count, _ => {
@@ -38,10 +48,23 @@ fn time_per_frame(scene: Scene) -> Duration {
   spent / scene.frames
 }
 
+fn time_of(jolt: Jolt) -> Duration {
+  var tracker = Tracker.new(Settings { max_distance: jolt.max_distance, min_hits: 1 })
+  before = List.filled_by(jolt.blob_count, at => Point { x: jolt.spacing * F64(at), y: 0.0 })
+  after = before.map(point => Point { x: point.x + jolt.shift, y: 0.0 })
+  _ = tracker.update(before)
+
+  started = Clock.monotonic()
+  _ = tracker.update(after)
+  Clock.monotonic() - started
+}
+
 fn jitter(edit rng: random.Rng) -> Point { Point { x: rng.normal(), y: rng.normal() } * 0.5 }
 
 fn main() {
   for scene in Scene.all {
     Console.print("{scene.name}: {scene.blob_count} blobs, {time_per_frame(scene)} a frame")
   }
+
+  for jolt in Jolt.all { Console.print("{jolt.name}: {time_of(jolt)} for one jolt") }
 }

@@ -2,8 +2,8 @@
 // without, no column is picked twice, and the total cost is as low as it can be.
 //
 // Rows are added one at a time, each by the cheapest chain of displacements (a shortest augmenting
-// path). A search only visits the rows that compete with the new one, so the work depends on how
-// crowded the problem is, and a long chain of neighbors doesn't need a square matrix.
+// path). A search only visits the rows that compete with the new one, so it's usually short, and a
+// long chain of neighbors doesn't need a square matrix. At worst, each search tries every offer.
 //
 // The search isn't proved. Its answer is checked on every call, and the check is proved.
 
@@ -46,11 +46,7 @@ pub fn solve(rows: [Row], column_count: Size) -> List<Offer?> {
 }
 
 fn find_picks_and_prices(rows: [Row], column_count: Size) -> (List<Offer?>, List<Int>) {
-  var solver = Solver {
-    picks: List<Offer?>.filled(rows.size, none),
-    columns: List.filled(column_count, Column {}),
-  }
-
+  var solver = Solver.new(rows.size, column_count)
   for row in 0..rows.size {
     last_move = solver.search(rows, row)
     solver.apply_chain(last_move)
@@ -58,6 +54,13 @@ fn find_picks_and_prices(rows: [Row], column_count: Size) -> (List<Offer?>, List
   }
 
   (solver.picks, solver.columns.map(column => column.price))
+}
+
+fn Solver.new(row_count: Size, column_count: Size) -> Solver {
+  Solver {
+    picks: List<Offer?>.filled(row_count, none),
+    columns: List.filled(column_count, Column {}),
+  }
 }
 
 // Finds the cheapest chain that makes room for a new row, by Dijkstra's algorithm. It returns the

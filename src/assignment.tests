@@ -75,6 +75,25 @@ test "one row can displace a thousand others" {
   expect solved_cost(rows, 1001) == 1000
 }
 
+// Returns how many columns the searches reached in all, which measures their work without a clock.
+fn columns_reached(rows: [Row], column_count: Size) -> Int {
+  var solver = Solver.new(rows.size, column_count), count = 0
+  for row in 0..rows.size {
+    last_move = solver.search(rows, row)
+    count += solver.reached.size
+    solver.apply_chain(last_move)
+    solver.raise_prices(last_move.total)
+  }
+
+  count
+}
+
+test "on a belt, a search goes no farther than a neighbor's column" {
+  cost = each(0, 5)  // A row's middle column is its best, or ties with its first.
+  belt = List.filled_by(1000, at => row_of(99, [(at, 5), (at + 1, cost), (at + 2, 6)]))
+  expect columns_reached(belt, 1002) <= 1000
+}
+
 // Small costs make many ties, and the largest would show an overflow.
 test "it costs the same as trying every assignment" (seed: Int) {
   rows = random_rows(seed, 5, 4, each(3, 100, 1 << 58))

@@ -33,7 +33,21 @@ fn follow_pile(point_count: Size) {
   }
 }
 
+// The solver's worst case: each track wants the nearest end of the row, but they have to keep
+// order.
+fn follow_jolt(blob_count: Size) {
+  var tracker = Tracker.new(Settings { max_distance: 1e5, min_hits: 1 })
+  for start in [0, blob_count] {
+    points = List.filled_by(blob_count, at => Point { x: F64(start + at), y: 0.0 })
+    tracks = tracker.update(points).tracks
+    if tracks.size != blob_count or tracks.any(track => track.detection != track.id - 1) {
+      panic("a blob lost its place in the row")
+    }
+  }
+}
+
 fn main() {
   follow_long_belt(100_000)
   follow_pile(1000)
+  follow_jolt(500)
 }
