@@ -41,6 +41,8 @@ fn is_certified(rows: [Row], picks: [Offer?], prices: [Int]) -> Bool {
   var is_taken = List.filled(prices.size, false), paid: i128 = 0
   for at, pick in picks {
     invariant is_allowed(rows[..at], picks[..at])
+
+    // This is what the lemma needs of each row.
     invariant every i in 0..at { beats_all_choices(rows[i], picks[i], prices) }
     invariant every i in 0..at {
       if picks[i] is some(offer) { is_taken.get(offer.column) == true }

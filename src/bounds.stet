@@ -45,9 +45,7 @@ fn bounds_of(points: [Point]) -> Bounds? {
 
   var low = try points.first()
   var high = low
-  for at, point in points {
-    invariant Bounds { low, high }.holds(points[..at])
-
+  for point in points {
     low = Point { x: min(low.x, point.x), y: min(low.y, point.y) }
     high = Point { x: max(high.x, point.x), y: max(high.y, point.y) }
   }

@@ -4,9 +4,7 @@ pub proof fn sums_keep_order(a: F64, b: F64, larger_a: F64, larger_b: F64) {
   require 0.0 <= a <= larger_a, 0.0 <= b <= larger_b, (larger_a + larger_b).is_finite()
   claim a + b <= larger_a + larger_b
 
-  prove larger_a.is_finite() and larger_b.is_finite()
   prove a + b <= larger_a + b
-  prove larger_a + b <= larger_a + larger_b
 }
 
 pub proof fn products_keep_order(small: F64, large: F64, factor: F64) {

@@ -126,7 +126,6 @@ fn start(edit blobs: List<Blob>, picks: [Size?], input: Input) {
 
   for index, point in input.points {
     invariant every at in count..blobs.size { blobs[at].detection is some(taken) and taken < index }
-    invariant every i in 0..index { has_detection(blobs, i) }
 
     if not is_taken[index] {
       blobs.push(Blob.new(input.frame, index, point, input.settings))
@@ -149,9 +148,7 @@ fn announce(edit blobs: [Blob], edit next_id: Id, settings: Settings) {
   claim has_distinct_ids(blobs, next_id) and next_id >= old next_id
   claim are_announced(blobs, old blobs, old next_id, next_id, settings)
 
-  for at, edit blob in blobs {
-    invariant next_id == old next_id + earned_ids((old blobs)[..at], settings)
-
+  for edit blob in blobs {
     if blob.is_ready(settings) {
       blob.announce(next_id)
       next_id += 1

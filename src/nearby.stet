@@ -58,6 +58,7 @@ pub fn Nearby.new(points: [Point], limit: Limit) -> Nearby {
   Nearby { points, limit, entries, strips }
 }
 
+// Sorts one strip by y, and keeps the same entries in it.
 fn sort_strip(edit entries: [Entry], start: Size, end: Size) {
   proved require start <= end <= entries.size
   proved require every entry in entries { entry.point.y.is_finite() }
@@ -106,6 +107,7 @@ pub fn Nearby.find_near(self, center: Point, edit found: List<Neighbor>) {
   }
 }
 
+// Adds the strip's points that are within the limit to `found`.
 fn Nearby.search_strip(self, strip: Strip, center: Point, edit found: List<Neighbor>) {
   proved require strip.describes(@entries)
   proved require every neighbor in found { is_neighbor(neighbor, center, @points, @limit) }
@@ -125,10 +127,6 @@ fn Nearby.search_strip(self, strip: Strip, center: Point, edit found: List<Neigh
 
   for at in first..entries.size {
     invariant every neighbor in found { is_neighbor(neighbor, center, @points, @limit) }
-    invariant every index: Size {
-      if has_index(old found, index) { has_index(found, index) }
-    }
-
     invariant has_all_near(found, entries[..at], center, @limit)
 
     entry = entries[at]

@@ -95,7 +95,6 @@ proof fn higher_is_far_too(higher: F64, value: F64, center: F64, limit: Limit) {
   claim is_far_above(higher, center, limit)
 
   (gap, wider) = (center - value, center - higher)
-  prove wider <= gap
   squares_keep_order(-gap, -wider)
   prove -gap * -gap == gap * gap
   prove -wider * -wider == wider * wider

@@ -32,7 +32,6 @@ pub fn pair(predictions: [Prediction], points: [Point], limit: Limit) -> List<Si
       total_cost(picks, predictions, points, unit) <= total_cost(other, predictions, points, unit)
     }
   } by {
-    pairing_is_allowed(rows, other, predictions, points, limit, unit)
     costs_agree(
       rows,
       as_offers(other, predictions, points, unit),
@@ -88,7 +87,6 @@ fn cost_unit(predictions: [Prediction], points: [Point], limit: Limit) -> F64 {
 
   prove count >= 1.0 and count.is_finite()
   prove longest.is_finite() and ceiling.is_finite()
-  prove longest * 1.0 <= longest * count
   prove unit > 0.0
   prove every predicted in predictions {
     every point in points { squared_gap(predicted.position, point) * count <= unit }

@@ -114,22 +114,6 @@ spec fn as_offer(pick: Size?, predicted: Prediction, points: [Point], unit: F64)
   Offer { column: try pick, cost: cost_of(pick, predicted, points, unit) }
 }
 
-proof fn pairing_is_allowed(
-  rows: [Row],
-  picks: [Size?],
-  predictions: [Prediction],
-  points: [Point],
-  limit: F64,
-  unit: F64,
-) {
-  require are_rows_for(rows, predictions, points, limit, unit),
-    is_pairing(picks, predictions, points, limit)
-
-  spec offers = as_offers(picks, predictions, points, unit)
-  claim assignment.is_allowed(rows, offers)
-  claim every at, offer in offers { picks[at] == offer?.column }
-}
-
 proof fn costs_agree(
   rows: [Row],
   offers: [Offer?],
