@@ -72,18 +72,38 @@ for 2,000. With two points in reach of each it can still be quadratic: 0.5 s for
 
 ## What's proved
 For every call that returns:
-- No point joins two tracks, and no track takes two points in a frame.
-- No track takes a point that's beyond the limit from its predicted position.
-- A new track's identifier has never been given out, and one that has ended never comes back.
-- A track is announced only in a frame where it's detected, and has enough hits in its recent frames.
+- No point joins two tracks, and no track takes two points in a frame. Every point joins a track or
+  starts one.
+- No track takes a point that's beyond the limit from its predicted position, which is its position
+  plus its velocity.
+- No other pairing within the limit costs less, counting tentative and hidden tracks. That's at the
+  costs above, after they're rounded as NOTES.md says.
+- A track that gets no point coasts to its predicted position, and keeps its velocity.
+- Identifiers count up from 1. None is given out twice, and one that has ended never comes back.
+- A track is announced in just the first frame where it's detected and has enough recent hits.
+- A tentative track is dropped just when it has missed more frames in a row than it may, or at
+  `finish`, and gets no summary.
 - An announced track is reported in every frame until it gets its one summary. That only happens at
   `finish`, or when it misses more frames in a row than it may, and it's never hidden for longer.
-- A frame is refused just if it has a point that isn't finite, and then nothing changes.
+- A summary has its track's first and last detections' frames, its number of hits, and the ends and
+  the length of its path through the smoothed positions.
+- Frames count up from 0, and `finish` resets neither them nor the identifiers.
+- A frame is refused just if it has a point that isn't finite. The failure names such a point, and
+  nothing changes.
+- `Tracker.new` accepts just the settings that are in range.
 
 **Checked on every call:** the solver's answer is a valid pairing, and the cheapest of those that it
-was offered. The check is proved, and `update` would panic if it failed. The first two rules above
-rely on it.
+was offered. The check is proved, and `update` would panic if it failed. The first three rules above
+rely on it. That the solver is offered every point within the limit, at the right cost, is proved.
 
-**Only tested,** against slow plain versions and simulated scenes: that the solver always passes that
-check, that it's offered every nearby point at the right cost, that a track is announced as soon as
-it has earned it, the predictions and smoothing, the contents of a summary, and the settings' ranges.
+**Only tested,** mostly against slow plain versions, one of them of the whole tracker:
+- That `update` always returns. No proof says that the solver ends or passes its check, or that
+  nothing else panics.
+- The smoothing: the position and velocity that a track has after it takes a point, and that they
+  stay finite. The proofs hold whatever those are, so they don't say that a track follows its blob.
+  Simulated scenes test that.
+- That a huge limit doesn't blur small distances. It still can if the scene is some 100 million
+  times as wide as they are, since costs are rounded.
+- The defaults, and which setting a `BadSetting` names.
+
+Time and memory are only measured.
