@@ -102,7 +102,7 @@ rely on it. That the solver is offered every point within the limit, at the righ
 - The smoothing: the position and velocity that a track has after it takes a point, and that they
   stay finite. The proofs hold whatever those are, so they don't say that a track follows its blob.
   Simulated scenes test that.
-- That a huge limit doesn't blur small distances. It still can if the scene is some 100 million
+- That a huge limit doesn't blur small distances. It still can if the scene is millions of
   times as wide as they are, since costs are rounded.
 - The defaults, and which setting a `BadSetting` names.
 

@@ -52,9 +52,10 @@ test "a huge limit doesn't blur small distances" {
   expect pair(predicted_at([0.0, 0.01, 0.02]), on_line([0.021, 0.001]), limit) == [1, none, 0]
 }
 
+// If every cost were 0, the tracks would take the points from left to right.
 test "a huge limit doesn't blur a large scene" {
   xs = List.filled_by(200, at => F64(at))
-  picks = pair(predicted_at(xs), on_line(xs.reversed()), 1e100)
+  picks = pair(predicted_at(xs.reversed()), on_line(xs), 1e100)
   expect picks == List.filled_by(200, at => Size.of(199 - at))
 }
 
