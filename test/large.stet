@@ -46,8 +46,24 @@ fn follow_jolt(blob_count: Size) {
   }
 }
 
+// Each track is slightly nearer to its neighbor's point than to its own. The frame takes about
+// 20 ms, or most of a minute if each track's search goes back along the row.
+fn follow_nudge(blob_count: Size) {
+  var tracker = Tracker.new(Settings { max_distance: 12.0, min_hits: 1 })
+  before = List.filled_by(blob_count, at => Point { x: 10.0 * F64(at), y: 0.0 })
+  _ = tracker.update(before)
+
+  started = Clock.monotonic()
+  tracks = tracker.update(before.map(point => Point { x: point.x + 5.00001, y: 0.0 })).tracks
+  if Clock.monotonic() - started > 5s { panic("a nudged row stalled the tracker") }
+  if tracks.size != blob_count or tracks.any(track => track.detection != track.id - 1) {
+    panic("a blob lost its place in the nudged row")
+  }
+}
+
 fn main() {
   follow_long_belt(100_000)
   follow_pile(1000)
   follow_jolt(500)
+  follow_nudge(100_000)
 }
