@@ -94,6 +94,22 @@ test "on a belt, a search goes no farther than a neighbor's column" {
   expect columns_reached(belt, 1002) <= 1000
 }
 
+// The rows all prefer the column that's `shift` places along, so only that many of them, at one
+// end, have to give way. Each of those may need to search the whole line, and no other should.
+test "when a line shifts, the work is at most its length times the shift" (seed: Int) {
+  var rng = random.new(seed)
+  (count, shift) = (100, rng.below(9) - 4)
+  reach = [5, 10, count][rng.below(3)]
+  var rows = List.filled_by(count, at => {
+    columns = List.filled_by(count, column => column).filter(column => (column - at).abs() <= reach)
+    row_of(1_000_000, columns.map(column => (Size(column), Cost((column - at - shift).pow(2)))))
+  })
+
+  if rng.chance(0.5) { rows.reverse() }
+  if rng.chance(0.3) { rng.shuffle(edit rows) }
+  expect columns_reached(rows, count) <= shift.abs() * count
+}
+
 // Small costs make many ties, and the largest would show an overflow.
 test "it costs the same as trying every assignment" (seed: Int) {
   rows = random_rows(seed, 5, 4, each(3, 100, 1 << 58))
