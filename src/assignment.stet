@@ -1,9 +1,10 @@
 // Solves a sparse assignment problem: each row picks one of the columns that it's offered or goes
 // without, no column is picked twice, and the total cost is as low as it can be.
 //
-// Rows are added one at a time, each by the cheapest chain of displacements (a shortest augmenting
-// path). A search only visits the rows that compete with the new one, so it's usually short, and a
-// long chain of neighbors doesn't need a square matrix. At worst, each search tries every offer.
+// Each row whose first choice is free takes it. The rest are added one at a time, each by the
+// cheapest chain of displacements (a shortest augmenting path). A search only visits the rows that
+// compete with the new one, so it's usually short, and a long chain of neighbors doesn't need a
+// square matrix. At worst, each search tries every offer.
 //
 // The search isn't proved. Its answer is checked on every call, and the check is proved.
 
@@ -47,7 +48,7 @@ pub fn solve(rows: [Row], column_count: Size) -> List<Offer?> {
 
 fn find_picks_and_prices(rows: [Row], column_count: Size) -> (List<Offer?>, List<Int>) {
   var solver = Solver.new(rows.size, column_count)
-  for row in 0..rows.size {
+  for row in solver.give_first_choices(rows) {
     last_move = solver.search(rows, row)
     solver.apply_chain(last_move)
     solver.raise_prices(last_move.total)
@@ -61,6 +62,27 @@ fn Solver.new(row_count: Size, column_count: Size) -> Solver {
     picks: List<Offer?>.filled(row_count, none),
     columns: List.filled(column_count, Column {}),
   }
+}
+
+// Gives each row its cheapest choice, unless an earlier row has it, and returns those that are
+// left waiting. Searching at once would push the next row off its own first choice, and so on, so
+// that every row in a line would need a search.
+fn Solver.give_first_choices(edit self, rows: [Row]) -> List<Size> {
+  var waiting = List<Size>()
+  for at, row in rows {
+    best = row.offers.min_by(offer => (offer.cost, @columns[offer.column].owner is not none))
+      else continue
+    if best.cost >= row.skip_cost { continue }
+
+    if @columns[best.column].owner is none {
+      @columns[best.column].owner = at
+      @picks[at] = best
+    } else {
+      waiting.push(at)
+    }
+  }
+
+  waiting
 }
 
 // Finds the cheapest chain that makes room for a new row, by Dijkstra's algorithm. It returns the

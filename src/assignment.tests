@@ -78,7 +78,7 @@ test "one row can displace a thousand others" {
 // Returns how many columns the searches reached in all, which measures their work without a clock.
 fn columns_reached(rows: [Row], column_count: Size) -> Int {
   var solver = Solver.new(rows.size, column_count), count = 0
-  for row in 0..rows.size {
+  for row in solver.give_first_choices(rows) {
     last_move = solver.search(rows, row)
     count += solver.reached.size
     solver.apply_chain(last_move)
