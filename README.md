@@ -64,11 +64,12 @@ number of pairs that are within it. So does time, while most tracks can have the
 one core, bench/main.stet took about 1 µs a frame for 10 blobs, 0.25 ms for 1,000 and 50 ms for
 100,000. With every pair in reach, 1,000 took 30 ms.
 
-**A frame can take far longer** if many tracks are nearer to each other's points than to their own,
-as when a whole row is jolted. Time then grows with about the number of pairs times the number of
-tracks. For a row with every pair in reach that's cubic: 0.3 s for 500 blobs, 2 s for 1,000 and 20 s
-for 2,000. With two points in reach of each it can still be quadratic: 0.5 s for 10,000 and 2 s for
-20,000. If you can't trust the input, limit the number of points in a frame.
+**A frame can take far longer** if many tracks share their nearest point with another, as when a
+whole row is jolted by many spacings. Time then grows with the number of pairs times the number of
+those tracks. With every pair in reach, a row of 2,000 took 0.13 s if it moved by 3 spacings. If it
+moves by its whole length, time is cubic: 0.2 s for 500 blobs, 2 s for 1,000 and 16 s for 2,000.
+With two points in reach of each, a contrived row can still be quadratic: 0.2 s for 10,000 and 0.8 s
+for 20,000. If you can't trust the input, limit the number of points in a frame.
 
 ## What's proved
 For every call that returns:
