@@ -58,6 +58,14 @@ test "identifiers follow the blobs, whatever order the points come in" {
   expect tracker.update(on_line([90.0, 51.0, 1.0])).pairs() == [(1, 2), (2, 1), (3, 0)]
 }
 
+test "still blobs keep their identifiers when a wild point appears, however large the limit" {
+  (max_distance, wild) = each((1e100, 1e9), (1e100, 3.4e38), (1e9, 1e300))
+  var tracker = Tracker.new(Settings { ..eager, max_distance })
+  _ = tracker.update(on_line([2.0, 1.0, 0.0]))
+  expect tracker.update(on_line([2.0, 1.0, 0.0, wild])).pairs() == [(1, 0), (2, 1), (3, 2), (4, 3)]
+  expect tracker.update(on_line([2.0, 1.0, 0.0])).pairs() == [(1, 0), (2, 1), (3, 2), (4, none)]
+}
+
 test "two blobs keep their identifiers as they pass through each other" {
   var tracker = Tracker.new(eager)
   for step in 0..10 {
