@@ -83,3 +83,34 @@ test "it costs the same as trying every way to pair them" (seed: Int) {
 
   expect total == lowest_cost(predictions, points, limit)
 }
+
+// A point that's up to 2^40 away, or up to 2^400, which is beyond every limit.
+fn far_point(edit rng: random.Rng) -> Point {
+  Point { x: rng.normal(), y: rng.normal() } * 2.0.powi(8 + rng.below([32, 392][rng.below(2)]))
+}
+
+// Any part of the cheapest pairing is the cheapest for that part. The part here is a small crowd,
+// without those that were paired with something far away.
+test "a crowd is paired at its lowest cost, however far away the other points are" (seed: Int) {
+  var rng = random.new(seed)
+  crowd = List.filled_by(8, _ => Point { x: F64(rng.below(12)), y: F64(rng.below(12)) })
+  (track_count, point_count) = [(3, 5), (4, 4), (5, 3)][rng.below(3)]
+  positions = crowd[..track_count] + List.filled_by(rng.below(4), _ => far_point(edit rng))
+  predictions = positions.map(position => Prediction { position, is_announced: rng.chance(0.5) })
+  points = crowd[track_count..] + List.filled_by(rng.below(4), _ => far_point(edit rng))
+  picks = pair(predictions, points, each(1e6, 1e9, 1e12, 1e100))
+
+  var near_predictions = List<Prediction>(), near_points = List<Point>(), total = 0.0
+  for at, predicted in predictions[..track_count] {
+    if picks[at] is some(index) and index >= point_count { continue }
+    near_predictions.push(predicted)
+    total += picks[at].map(index => plain_cost(predicted, points[index]))
+      else plain_miss_cost(predicted, 1e3)
+  }
+
+  for index, point in points[..point_count] {
+    if not picks[track_count..].has(index) { near_points.push(point) }
+  }
+
+  expect total == lowest_cost(near_predictions, near_points, 1e3)
+}
