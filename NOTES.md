@@ -29,8 +29,10 @@
 - A tentative track is dropped without a summary, once it has missed more frames in a row than
   `max_hidden_frames` or than `recent_frames - min_hits`.
 - A point exactly at the distance limit is within it.
-- Costs are rounded down to 2^-56 of the squared limit, or finer if the limit dwarfs the scene.
-  Among pairings that tie, the choice depends on the order of the points, but the same input always
+- Costs are rounded down to steps of 2^-56 of the squared limit, or finer if the limit dwarfs the
+  scene. Pairs that cost under 2^24 steps are paired again in finer ones, so rounding only decides
+  near ties: about 1 part in 2^24 of the squared distances at stake.
+- Among pairings that tie, the choice depends on the order of the points, but the same input always
   gives the same answer.
 - `max_distance` has to be from 1e-100 to 1e100, and each axis of `initial_velocity` within 1e100 of
   0, so that no arithmetic overflows. Any finite point is accepted.

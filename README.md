@@ -78,7 +78,8 @@ For every call that returns:
 - No track takes a point that's beyond the limit from its predicted position, which is its position
   plus its velocity.
 - No other pairing within the limit costs less, counting tentative and hidden tracks. That's at the
-  costs above, after they're rounded as NOTES.md says.
+  costs above, after they're rounded to whole steps as NOTES.md says. If some pair costs under 2^24
+  steps, it's to within two steps for each track.
 - A track that gets no point coasts to its predicted position, and keeps its velocity.
 - Identifiers count up from 1. None is given out twice, and one that has ended never comes back.
 - A track is announced in just the first frame where it's detected and has enough recent hits.
@@ -94,17 +95,18 @@ For every call that returns:
 - `Tracker.new` accepts just the settings that are in range.
 
 **Checked on every call:** the solver's answer is a valid pairing, and the cheapest of those that it
-was offered. The check is proved, and `update` would panic if it failed. The first three rules above
-rely on it. That the solver is offered every point within the limit, at the right cost, is proved.
+was offered, and pairing the closest again keeps within those two steps. The checks are proved, and
+`update` would panic if one failed. The first three rules above rely on them. That the solver is
+offered every point within the limit, at the right cost, is proved.
 
 **Only tested,** mostly against slow plain versions, one of them of the whole tracker:
-- That `update` always returns. No proof says that the solver ends or passes its check, or that
+- That `update` always returns. No proof says that the solver ends or passes its checks, or that
   nothing else panics.
 - The smoothing: the position and velocity that a track has after it takes a point, and that they
   stay finite. The proofs hold whatever those are, so they don't say that a track follows its blob.
   Simulated scenes test that.
-- That a huge limit doesn't blur small distances. It still can if the scene is millions of
-  times as wide as they are, since costs are rounded.
+- That a huge limit or a far point doesn't blur small distances. The proof allows any pairing among
+  costs that round to 0.
 - The defaults, and which setting a `BadSetting` names.
 
 Time and memory are only measured.

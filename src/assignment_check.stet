@@ -30,6 +30,21 @@ pub spec fn total_cost(rows: [Row], picks: [Offer?]) -> Int {
   total_cost(rows[..last], picks[..last]) + (picks[last]?.cost else rows[last].skip_cost)
 }
 
+// Works out `total_cost`, which can be more than an Int holds.
+pub fn add_up(rows: [Row], picks: [Offer?]) -> i128 {
+  require picks.size == rows.size
+  claim result == total_cost(rows, picks)
+
+  var total: i128 = 0
+  for at, pick in picks {
+    invariant total == total_cost(rows[..at], picks[..at])
+
+    total += pick?.cost else rows[at].skip_cost
+  }
+
+  total
+}
+
 fn is_certified(rows: [Row], picks: [Offer?], prices: [Int]) -> Bool {
   claim if result { is_allowed(rows, picks) }
   claim every other: List<Offer?> {

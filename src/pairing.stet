@@ -1,12 +1,12 @@
 // Decides which detection each track takes in one frame.
 
-part pairing_proofs
+part close_pairs, pairing_proofs
 
 import ./assignment { Cost, Offer, Row }
 import ./bounds
 import ./float_order { products_keep_order }
 import ./nearby { Nearby, Neighbor }
-import ./point { Limit, Point, are_finite, is_within, squared_gap }
+import ./point { Limit, Point, are_finite, is_within, squared_distance, squared_gap }
 
 // The solver's costs are whole numbers, and this is the cost of a pairing at the distance limit.
 const full_cost = 1 << 56
@@ -23,13 +23,14 @@ pub fn pair(predictions: [Prediction], points: [Point], limit: Limit) -> List<Si
 
   unit = cost_unit(predictions, points, limit)
   rows = rows_for(predictions, points, limit, unit)
-  offers = assignment.solve(rows, points.size)
+  offers = sharpen(rows, assignment.solve(rows, points.size), predictions, points)
   picks = offers.map(offer => offer?.column)
 
   prove is_pairing(picks, predictions, points, limit)
   prove every other: List<Size?> {
     if is_pairing(other, predictions, points, limit) {
-      total_cost(picks, predictions, points, unit) <= total_cost(other, predictions, points, unit)
+      total_cost(picks, predictions, points, unit)
+        <= total_cost(other, predictions, points, unit) + leeway(predictions, points, unit)
     }
   } by {
     costs_agree(

@@ -114,3 +114,11 @@ test "a crowd is paired at its lowest cost, however far away the other points ar
 
   expect total == lowest_cost(near_predictions, near_points, 1e3)
 }
+
+// The two ways to pair them differ by a millionth of their cost.
+test "a near tie is decided rightly at every distance of a far point" {
+  far = 2.0.powi(each(2..80))
+  points = on_line([1.0, 1.001, far])
+  expect pair(predicted_at([0.0, 0.001]), points, 1e100) == [0, 1]
+  expect pair(predicted_at([0.001, 0.0]), points, 1e100) == [1, 0]
+}

@@ -22,7 +22,7 @@ pub spec fn is_in_reach(index: Size, predicted: Point, points: [Point], limit: F
   index < points.size and is_within(predicted, points[index], limit)
 }
 
-// No pairing at all costs less than `picks`.
+// No pairing at all costs less than `picks`, apart from rounding.
 pub spec fn is_cheapest(
   picks: [Size?],
   predictions: [Prediction],
@@ -32,10 +32,21 @@ pub spec fn is_cheapest(
   any unit: F64 {
     is_fair_unit(unit, predictions, points, limit) and every other: List<Size?> {
       if is_pairing(other, predictions, points, limit) {
-        total_cost(picks, predictions, points, unit) <= total_cost(other, predictions, points, unit)
+        total_cost(picks, predictions, points, unit)
+          <= total_cost(other, predictions, points, unit) + leeway(predictions, points, unit)
       }
     }
   }
+}
+
+// If some pair is so close that its cost is mostly rounded away, the pairing that's really cheapest
+// can seem dearer than another, by up to two steps for each prediction.
+spec fn leeway(predictions: [Prediction], points: [Point], unit: F64) -> Int {
+  has_close_pair = any predicted in predictions {
+    any index in 0..points.size { cost_of(index, predicted, points, unit) < 1 << 24 }
+  }
+
+  if has_close_pair { 2 * predictions.size } else { 0 }
 }
 
 // The unit is the squared limit, or else is so large that no saving in distance could pay for a

@@ -1,0 +1,90 @@
+// Pairs again, in a finer unit, the tracks whose costs were lost in the rounding.
+//
+// One unit has to serve a whole frame. If a far point makes it huge, the blobs that are close
+// together all cost about 0, and the solver can't tell their right pairing from a wrong one.
+
+part of pairing
+
+// A cost under this has too few digits left to trust. Its distance is 65,536 times shorter than the
+// unit's.
+const close_cost = 1 << 24
+
+// Returns `picks`, with the close pairs among them changed to the cheapest. Each round leaves the
+// longer pairs as they are, and shrinks the unit to fit the rest.
+fn sharpen(
+  rows: [Row],
+  picks: [Offer?],
+  predictions: [Prediction],
+  points: [Point],
+) -> List<Offer?> {
+  proved require assignment.is_allowed(rows, picks)
+  claim assignment.is_allowed(rows, result)
+  claim assignment.total_cost(rows, result)
+    <= assignment.total_cost(rows, picks) + if offers_close_pair(rows) { 2 * rows.size } else { 0 }
+
+  var finer = finer_rows(rows, picks, predictions, points) else return copy picks
+  var finer_picks = assignment.solve(finer, points.size)
+  while finer_rows(finer, finer_picks, predictions, points) is some(next) {
+    finer = next
+    finer_picks = assignment.solve(finer, points.size)
+  }
+
+  sharper = List.filled_by(rows.size, at => finer_picks[at].map(pick => same_offer(rows[at], pick)))
+
+  // Rounding down can flatter `picks` by a step for each row, and the finer rounds add less.
+  if assignment.add_up(rows, sharper) > assignment.add_up(rows, picks) + 2 * rows.size {
+    panic("the finer pairing costs more")
+  }
+
+  sharper
+}
+
+// Returns the rows for another round, or none if it couldn't do better.
+fn finer_rows(
+  rows: [Row],
+  picks: [Offer?],
+  predictions: [Prediction],
+  points: [Point],
+) -> List<Row>? {
+  claim if result is not none { offers_close_pair(rows) }
+
+  // The unit is more than the close pairs add up to, so no saving among them can pay for a miss.
+  var unit = 0.0, has_rival = false
+  for at, row in rows {
+    if row.offers.any(offer => offer.cost < close_cost and picks[at] != offer) { has_rival = true }
+    if picks[at] is some(pick) and pick.cost < close_cost {
+      unit += 2.0 * squared_distance(predictions[at].position, points[pick.column])
+    }
+  }
+
+  if not has_rival or unit == 0.0 { return none }
+
+  List.filled_by(rows.size, at => {
+    if picks[at] is some(pick) and pick.cost >= close_cost { return settled_row(pick.column) }
+
+    offers = rows[at].offers.filter_map(offer => {
+      squared = squared_distance(predictions[at].position, points[offer.column])
+      if squared <= unit { Offer { ..offer, cost: to_cost(squared / unit) } } else { none }
+    })
+
+    Row { offers, skip_cost: rows[at].skip_cost }
+  })
+}
+
+// A row that keeps its column, since giving that up costs more than any other row's miss. Its cost
+// isn't a close one, so it stays settled in later rounds.
+fn settled_row(column: Size) -> Row {
+  Row { offers: [Offer { column, cost: full_cost }], skip_cost: 4 * full_cost }
+}
+
+// The row's own offer of the column that `finer` is for.
+fn same_offer(row: Row, finer: Offer) -> Offer {
+  row.offers.first_where(offer => offer.column == finer.column)
+    else panic("a finer row only offers what its row did")
+}
+
+spec fn offers_close_pair(rows: [Row]) -> Bool {
+  any row in rows {
+    any offer in row.offers { offer.cost < close_cost }
+  }
+}
