@@ -74,6 +74,12 @@ test "two blobs keep their identifiers as they pass through each other" {
   }
 }
 
+test "with no smoothing, a track is exactly at its point, even after a wild one" {
+  var tracker = Tracker.new(Settings { ..eager, max_distance: 1e100, smoothing: 0.0 })
+  xs: List<F64> = each([0.0, 0.7, 0.1], [5.0, 3.4e38, 5.0, 5.0])
+  expect xs.map(x => tracker.update(on_line([x])).tracks[0].position.x) == xs
+}
+
 test "a hidden track coasts, and is found where it should be" {
   var tracker = Tracker.new(eager)
   for x in [0.0, 8.0] { _ = tracker.update(on_line([x])) }
