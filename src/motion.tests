@@ -38,6 +38,16 @@ test "with no smoothing, it goes through the last two detections" {
   expect is_close(motion.position, at(4.0)) and is_close(motion.velocity, at(7.0))
 }
 
+test "with no smoothing, it's exactly at each detection, whatever came before" (seed: Int) {
+  var rng = random.new(seed), motion = Motion.new(at(0.0), at(rng.normal()))
+  for _ in 0..20 {
+    for _ in 0..rng.below(3) { motion.coast() }
+    detected = Point { x: rng.normal(), y: rng.normal() } * 10.0.powi(rng.below(201) - 100)
+    motion.follow(detected, 0.0)
+    expect motion.position == detected
+  }
+}
+
 test "it agrees with a weighted least-squares line" (seed: Int) {
   smoothing = each(0.1, 0.5, 0.9, 1.0)
   var rng = random.new(seed), motion = Motion.new(at(0.0), at(rng.normal()))
