@@ -46,6 +46,8 @@ pub fn Motion.follow(edit self, detected: Point, smoothing: Smoothing) {
   velocity_gain = pull / spread
   position_gain = 1.0 / weight + @mean_age * velocity_gain
   surprise = detected - @position
-  @position += surprise * position_gain
   @velocity += surprise * velocity_gain
+
+  // Working back from the detection gives exactly that when the gain is 1.
+  @position = detected - surprise * (1.0 - position_gain)
 }
