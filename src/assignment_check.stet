@@ -36,11 +36,7 @@ pub fn add_up(rows: [Row], picks: [Offer?]) -> i128 {
   claim result == total_cost(rows, picks)
 
   var total: i128 = 0
-  for at, pick in picks {
-    invariant total == total_cost(rows[..at], picks[..at])
-
-    total += pick?.cost else rows[at].skip_cost
-  }
+  for at, pick in picks { total += pick?.cost else rows[at].skip_cost }
 
   total
 }
