@@ -6,12 +6,20 @@
   over the squared distance limit, and an announced one costs twice that. Making as many pairs as
   possible was rejected: when one part leaves a belt as another arrives, that would pass every
   identifier along to its neighbor.
+- **Should a track that's right on its point be able to lose it?** At these costs it can, if the limit
+  is more than the blobs' spacing. With still tracks at 0 and 8, a limit of 10 and points at 8 and
+  16, both tracks move along. A cheaper miss would prevent that, but would lose more fast blobs.
+- **Should a hidden track yield to one that was just seen?** Here they compete equally. So when two
+  blobs merge, the one that's left can go back and forth between their identifiers until one ends.
+  Favoring the track that was just seen would steady that, but add a rule to the cost.
 - **What is the distance limit measured from?** Here it's from where the track was predicted to be,
   and it doesn't grow while the track is hidden.
 - **Are frames evenly spaced, and are points flat?** Both are assumed. Time is counted in frames,
   and a point has an x and a y.
 - **How long may a frame take?** The spec asks for the lowest total cost and sets no time limit, so
   the search never gives up or settles for less. Its worst case is cubic, as README.md describes.
+  The alternatives are a solver that scales its costs, or a setting that refuses too large a frame.
+- **Which programs import it?** Only Stet ones can. Nothing is exported to other languages.
 
 ## Rules that must always hold
 1. A detection joins at most one track, and a track takes at most one detection in a frame.
@@ -25,7 +33,7 @@
 
 ## Other rules
 - Identifiers count up from 1 in the order that tracks are announced, and frames count from 0.
-  `finish` resets neither.
+  `finish` resets neither. Each tracker counts for itself, and so does a copy of one.
 - A tentative track is dropped without a summary, once it has missed more frames in a row than
   `max_hidden_frames` or than `recent_frames - min_hits`.
 - A point exactly at the distance limit is within it.
