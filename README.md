@@ -2,7 +2,8 @@
 
 A Stet package that gives lasting identities to moving blobs, such as fingers on a touch panel,
 bubbles in a tube or parts on a belt. You pass in each frame's unlabeled points, and get back stable
-identifiers, smoothed positions and a summary of each track when it ends.
+identifiers, smoothed positions and a summary of each track when it ends. Frames have to be evenly
+spaced, points are flat, and only Stet programs can import it.
 
 Add it to your project with `stet add PATH/TO/THIS/FOLDER vision/blobs`, and then:
 
@@ -46,7 +47,7 @@ demo/main.stet is a longer example, with two fingers, a dropout and a speck of d
 
 | Setting | Default | Meaning |
 |-|-|-|
-| `max_distance` | required | How far a point can be from a track's predicted position and still join it. |
+| `max_distance` | required | How far a point can be from a track's predicted position and still join it. It doesn't grow while the track is hidden. |
 | `min_hits`, `recent_frames` | 3, 5 | A track is announced once it has this many hits in this many frames. With `min_hits: 1`, that's at once. |
 | `max_hidden_frames` | 5 | How many frames in a row a track can miss. It ends if it misses one more. |
 | `smoothing` | 0.5 | From 0, which follows the points exactly, to 1. More removes more jitter, but lags on turns. |
@@ -57,6 +58,10 @@ Each track predicts its next position from a line that's fitted to its detection
 are then paired at the lowest total cost. A pairing costs its squared distance, a tentative track
 that gets no point costs `max_distance` squared, and an announced one costs twice that. A point
 that's left over starts a tentative track, which you don't see until it's announced.
+
+**If `max_distance` is more than the blobs' spacing,** a track that's right on its point can lose it,
+when that lowers the total. With still tracks at 0 and 8, a limit of 10 and points at 8 and 16, both
+tracks move along.
 
 ## Speed
 Keep `max_distance` near the most that a blob can stray from its prediction. Memory grows with the
