@@ -83,8 +83,10 @@ For every call that returns:
 - No track takes a point that's beyond the limit from its predicted position, which is its position
   plus its velocity.
 - No other pairing within the limit costs less, counting tentative and hidden tracks. That's at the
-  costs above, after they're rounded to whole steps as NOTES.md says. If some pair costs under 2^24
-  steps, it's to within two steps for each track.
+  costs above, after they're rounded to whole steps as NOTES.md says. Call a pair close if it
+  costs under 2^24 steps, as when a blob stands still.
+  - It's exact in a frame with at most one close pair, and in one whose close pairs are all taken.
+  - In a frame with several, where one of them loses out, it's to within two steps for each track.
 - A track that gets no point coasts to its predicted position, and keeps its velocity.
 - Identifiers count up from 1. None is given out twice, and one that has ended never comes back.
 - A track is announced in just the first frame where it's detected and has enough recent hits.
@@ -100,7 +102,7 @@ For every call that returns:
 - `Tracker.new` accepts just the settings that are in range.
 
 **Checked on every call:** the solver's answer is a valid pairing, and the cheapest of those that it
-was offered, and pairing the closest again keeps within those two steps. The checks are proved, and
+was offered, and pairing the closest again keeps within that allowance. The checks are proved, and
 `update` would panic if one failed. The first three rules above rely on them. That the solver is
 offered every point within the limit, at the right cost, is proved.
 

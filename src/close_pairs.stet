@@ -20,7 +20,12 @@ fn sharpen(
   proved require assignment.is_allowed(rows, picks)
   claim assignment.is_allowed(rows, result)
   claim assignment.total_cost(rows, result)
-    <= assignment.total_cost(rows, picks) + if offers_close_pair(rows) { 2 * rows.size } else { 0 }
+    <= assignment.total_cost(rows, picks)
+      + if has_two_close_offers(rows) and passes_over_close_offer(rows, result) {
+        2 * rows.size
+      } else {
+        0
+      }
 
   var finer = finer_rows(rows, picks, predictions, points) else return copy picks
   var finer_picks = assignment.solve(finer, points.size)
@@ -32,7 +37,9 @@ fn sharpen(
   sharper = List.filled_by(rows.size, at => finer_picks[at].map(pick => same_offer(rows[at], pick)))
 
   // Rounding down can flatter `picks` by a step for each row, and the finer rounds add less.
-  if assignment.add_up(rows, sharper) > assignment.add_up(rows, picks) + 2 * rows.size {
+  // A close offer always loses here, to another one or to a settled row.
+  allowance = if passes_over_close_offer(rows, sharper) { 2 * rows.size } else { 0 }
+  if assignment.add_up(rows, sharper) > assignment.add_up(rows, picks) + allowance {
     panic("the finer pairing costs more")
   }
 
@@ -46,18 +53,21 @@ fn finer_rows(
   predictions: [Prediction],
   points: [Point],
 ) -> List<Row>? {
-  claim if result is not none { offers_close_pair(rows) }
+  proved require assignment.is_allowed(rows, picks)
+  claim if result is not none { has_two_close_offers(rows) }
+
+  has_close_pick = picks.any(pick => pick is some(offer) and offer.cost < close_cost)
+  if not has_close_pick or not passes_over_close_offer(rows, picks) { return none }
 
   // The unit is more than the close pairs add up to, so no saving among them can pay for a miss.
-  var unit = 0.0, has_rival = false
-  for at, row in rows {
-    if row.offers.any(offer => offer.cost < close_cost and picks[at] != offer) { has_rival = true }
+  var unit = 0.0
+  for at in 0..rows.size {
     if picks[at] is some(pick) and pick.cost < close_cost {
       unit += 2.0 * squared_distance(predictions[at].position, points[pick.column])
     }
   }
 
-  if not has_rival or unit == 0.0 { return none }
+  if unit == 0.0 { return none }
 
   List.filled_by(rows.size, at => {
     if picks[at] is some(pick) and pick.cost >= close_cost { return settled_row(pick.column) }
@@ -69,6 +79,19 @@ fn finer_rows(
 
     Row { offers, skip_cost: rows[at].skip_cost }
   })
+}
+
+fn passes_over_close_offer(rows: [Row], picks: [Offer?]) -> Bool {
+  require picks.size == rows.size
+  claim result == any at, row in rows {
+    any offer in row.offers { offer.cost < close_cost and picks[at] != offer }
+  }
+
+  for at, row in rows {
+    if row.offers.any(offer => offer.cost < close_cost and picks[at] != offer) { return true }
+  }
+
+  false
 }
 
 // A row that keeps its column, since giving that up costs more than any other row's miss. Its cost
@@ -83,8 +106,12 @@ fn same_offer(row: Row, finer: Offer) -> Offer {
     else panic("a finer row only offers what its row did")
 }
 
-spec fn offers_close_pair(rows: [Row]) -> Bool {
-  any row in rows {
-    any offer in row.offers { offer.cost < close_cost }
+spec fn has_two_close_offers(rows: [Row]) -> Bool {
+  any i, row in rows {
+    any a in row.offers {
+      a.cost < close_cost and any j, other in rows {
+        any b in other.offers { b.cost < close_cost and (i != j or a != b) }
+      }
+    }
   }
 }

@@ -27,10 +27,15 @@ pub fn pair(predictions: [Prediction], points: [Point], limit: Limit) -> List<Si
   picks = offers.map(offer => offer?.column)
 
   prove is_pairing(picks, predictions, points, limit)
+  prove if has_two_close_offers(rows) { has_two_close_pairs(predictions, points, unit) }
+  prove if passes_over_close_offer(rows, offers) {
+    passes_over_close_pair(picks, predictions, points, unit)
+  }
+
   prove every other: List<Size?> {
     if is_pairing(other, predictions, points, limit) {
       total_cost(picks, predictions, points, unit)
-        <= total_cost(other, predictions, points, unit) + leeway(predictions, points, unit)
+        <= total_cost(other, predictions, points, unit) + leeway(picks, predictions, points, unit)
     }
   } by {
     costs_agree(

@@ -33,20 +33,49 @@ pub spec fn is_cheapest(
     is_fair_unit(unit, predictions, points, limit) and every other: List<Size?> {
       if is_pairing(other, predictions, points, limit) {
         total_cost(picks, predictions, points, unit)
-          <= total_cost(other, predictions, points, unit) + leeway(predictions, points, unit)
+          <= total_cost(other, predictions, points, unit) + leeway(picks, predictions, points, unit)
       }
     }
   }
 }
 
-// If some pair is so close that its cost is mostly rounded away, the pairing that's really cheapest
-// can seem dearer than another, by up to two steps for each prediction.
-spec fn leeway(predictions: [Prediction], points: [Point], unit: F64) -> Int {
-  has_close_pair = any predicted in predictions {
-    any index in 0..points.size { cost_of(index, predicted, points, unit) < 1 << 24 }
-  }
+// Where close pairs compete, the pairing that's really cheapest can seem dearer than another, by up
+// to two steps for each prediction. There's no leeway if the frame has only one close pair, or if
+// all of them are picked.
+spec fn leeway(picks: [Size?], predictions: [Prediction], points: [Point], unit: F64) -> Int {
+  do_compete = has_two_close_pairs(predictions, points, unit)
+    and passes_over_close_pair(picks, predictions, points, unit)
+  if do_compete { 2 * predictions.size } else { 0 }
+}
 
-  if has_close_pair { 2 * predictions.size } else { 0 }
+spec fn has_two_close_pairs(predictions: [Prediction], points: [Point], unit: F64) -> Bool {
+  any i in 0..predictions.size {
+    any a in 0..points.size {
+      is_close(a, predictions[i], points, unit) and any j in 0..predictions.size {
+        any b in 0..points.size {
+          is_close(b, predictions[j], points, unit) and (i != j or a != b)
+        }
+      }
+    }
+  }
+}
+
+spec fn passes_over_close_pair(
+  picks: [Size?],
+  predictions: [Prediction],
+  points: [Point],
+  unit: F64,
+) -> Bool {
+  picks.size == predictions.size and any at, predicted in predictions {
+    any index in 0..points.size {
+      is_close(index, predicted, points, unit) and picks[at] != index
+    }
+  }
+}
+
+// The pair is so close that its cost is mostly rounded away.
+spec fn is_close(index: Size, predicted: Prediction, points: [Point], unit: F64) -> Bool {
+  cost_of(index, predicted, points, unit) < 1 << 24
 }
 
 // The unit is the squared limit, or else is so large that no saving in distance could pay for a
