@@ -178,4 +178,5 @@ test "a frame with a bad point is refused, and changes nothing" {
 }
 
 expect Tracker.new(Settings { max_distance: 0.0 }) fails :max_distance
+expect Tracker.new(Settings { ..usual, stickiness: 10.5 }) fails :stickiness
 expect "{BadPoint { index: 4 }}" == "point 4 isn't finite"

@@ -20,6 +20,10 @@ pub data Settings {
 
   // How a track is assumed to move until its second detection, such as at the speed of a belt.
   initial_velocity: Point = Point { x: 0.0, y: 0.0 },
+
+  // A hidden track only wins a point from an announced one that was just seen if its squared
+  // distance is less by this much squared. That keeps a merged blob under one identifier.
+  stickiness: F64 = 0.0,
 }
 
 // Names the setting that's out of range.
@@ -30,6 +34,7 @@ pub table BadSetting | rule: Str {
   max_hidden_frames  | "at least 0"
   smoothing          | "from 0 to 1"
   initial_velocity   | "from -1e100 to 1e100 on each axis"
+  stickiness         | "from 0 to max_distance"
 }
 
 pub BadSetting is Shown {
@@ -49,6 +54,7 @@ pub fn Settings.problem(self) -> BadSetting? {
     return :initial_velocity
   }
 
+  if not (0.0 <= @stickiness <= @max_distance) { return :stickiness }
   none
 }
 
@@ -60,4 +66,5 @@ pub spec fn Settings.is_in_range(self) -> Bool {
     and 0.0 <= @smoothing <= 1.0
     and -1e100 <= @initial_velocity.x <= 1e100
     and -1e100 <= @initial_velocity.y <= 1e100
+    and 0.0 <= @stickiness <= @max_distance
 }

@@ -8,6 +8,7 @@ test "the defaults are those in the README" {
     max_hidden_frames: 5,
     smoothing: 0.5,
     initial_velocity: Point.zero(),
+    stickiness: 0.0,
   }
 }
 
@@ -38,4 +39,22 @@ test "a float that's out of range, or isn't a number, is named" {
   expect Settings { ..usual, initial_velocity }.problem() == :initial_velocity
 }
 
+test "stickiness can be from 0 to the limit, and is named otherwise" {
+  expect Settings { ..usual, stickiness: each(0.0, 10.0) }.problem() is none
+  stickiness = each(-1.0, 10.5, F64.infinity(), F64.nan())
+  expect Settings { ..usual, stickiness }.problem() == :stickiness
+}
+
+test "stickiness is only named if every other setting is in range" {
+  expect Settings { max_distance: 0.0, stickiness: 3.0 }.problem() == :max_distance
+  bad = Settings { ..usual, stickiness: -1.0 }
+  expect Settings { ..bad, min_hits: 0 }.problem() == :min_hits
+  expect Settings { ..bad, min_hits: 6 }.problem() == :recent_frames
+  expect Settings { ..bad, max_hidden_frames: -1 }.problem() == :max_hidden_frames
+  expect Settings { ..bad, smoothing: 2.0 }.problem() == :smoothing
+  initial_velocity = Point { x: 1e101, y: 0.0 }
+  expect Settings { ..bad, initial_velocity }.problem() == :initial_velocity
+}
+
+expect "{BadSetting.stickiness}" == "stickiness has to be from 0 to max_distance"
 expect "{BadSetting.recent_frames}" == "recent_frames has to be at least min_hits"
