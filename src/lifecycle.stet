@@ -53,7 +53,7 @@ pub fn step(edit blobs: List<Blob>, edit next_id: Id, input: Input) -> List<Blob
   }
 
   predictions = blobs.map(prediction_of)
-  prove identical(predictions, expected(blobs))
+  prove identical(predictions, expected(blobs, input.settings))
   picks = pairing.pair(predictions, input.points, input.settings.max_distance)
   advance(edit blobs, picks, input)
   start(edit blobs, picks, input)
@@ -201,17 +201,19 @@ pub spec fn is_paired_cheapest(moved: [Blob], before: [Blob], input: Input) -> B
   moved.size >= before.size
     and pairing.is_cheapest(
       moved[..before.size].map(blob => blob.detection),
-      expected(before),
+      expected(before, input.settings),
       input.points,
       input.settings.max_distance,
     )
 }
 
-// Each blob is expected to keep its velocity, and counts as announced even while it's hidden.
-spec fn expected(blobs: [Blob]) -> [Prediction] {
+// Each blob is expected to keep its velocity, and counts as announced even while it's hidden. It's
+// only sticky if it's announced and took a point in the previous frame.
+spec fn expected(blobs: [Blob], settings: Settings) -> [Prediction] {
   blobs.map(blob => Prediction {
     position: blob.motion.position + blob.motion.velocity,
     is_announced: blob.id is not none,
+    stickiness: if blob.id is none or blob.detection is none { 0.0 } else { settings.stickiness },
   })
 }
 

@@ -11,8 +11,9 @@ import ./point { Limit, Point, are_finite, is_within, squared_distance, squared_
 // The solver's costs are whole numbers, and this is the cost of a pairing at the distance limit.
 const full_cost = 1 << 56
 
-// Where a track is expected in this frame.
-pub data Prediction { position: Point, is_announced: Bool }
+// Where a track is expected in this frame. If it's announced and gets no point, that costs
+// `stickiness` squared extra. The tracks of a frame that have any stickiness all have the same.
+pub data Prediction { position: Point, is_announced: Bool, stickiness: F64 = 0.0 }
 
 // Returns the index in `points` that each prediction is paired with, if any, at the lowest total
 // cost. A pairing costs its squared distance.

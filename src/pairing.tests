@@ -11,7 +11,17 @@ fn plain_cost(predicted: Prediction, point: Point) -> F64 {
 }
 
 fn plain_miss_cost(predicted: Prediction, limit: F64) -> F64 {
-  limit * limit * if predicted.is_announced { 2.0 } else { 1.0 }
+  if not predicted.is_announced { return limit * limit }
+
+  // A test passes a small limit in place of a huge one, to keep its sums exact.
+  2.0 * limit * limit + min(predicted.stickiness, limit).powi(2)
+}
+
+// A track that's tentative, hidden or just seen.
+fn random_prediction(edit rng: random.Rng, position: Point, stickiness: F64) -> Prediction {
+  is_announced = rng.chance(0.7)
+  is_sticky = is_announced and rng.chance(0.5)
+  Prediction { position, is_announced, stickiness: if is_sticky { stickiness } else { 0.0 } }
 }
 
 // The plain version tries every way to pair them.
@@ -74,10 +84,10 @@ test "it costs the same as trying every way to pair them" (seed: Int) {
   var rng = random.new(seed)
   scene = List.filled_by(9, _ => Point { x: F64(rng.below(12)), y: F64(rng.below(12)) })
   split = rng.below(10)
-  predictions =
-    scene[..split].map(position => Prediction { position, is_announced: rng.chance(0.5) })
-  points = scene[split..]
   limit = each(3.0, 5.0, 1e6)
+  stickiness = each(0.0, 2.0, limit)
+  predictions = scene[..split].map(position => random_prediction(edit rng, position, stickiness))
+  points = scene[split..]
 
   var total = 0.0
   for at, pick in pair(predictions, points, limit) {
@@ -101,9 +111,11 @@ test "a crowd is paired at its lowest cost, however far away the other points ar
   crowd = List.filled_by(8, _ => Point { x: F64(rng.below(12)), y: F64(rng.below(12)) })
   (track_count, point_count) = [(3, 5), (4, 4), (5, 3)][rng.below(3)]
   positions = crowd[..track_count] + List.filled_by(rng.below(4), _ => far_point(edit rng))
-  predictions = positions.map(position => Prediction { position, is_announced: rng.chance(0.5) })
+  limit = each(1e6, 1e9, 1e12, 1e100)
+  stickiness = each(0.0, F64(1 + rng.below(12)), limit)
+  predictions = positions.map(position => random_prediction(edit rng, position, stickiness))
   points = crowd[track_count..] + List.filled_by(rng.below(4), _ => far_point(edit rng))
-  picks = pair(predictions, points, each(1e6, 1e9, 1e12, 1e100))
+  picks = pair(predictions, points, limit)
 
   var near_predictions = List<Prediction>(), near_points = List<Point>(), total = 0.0
   for at, predicted in predictions[..track_count] {
@@ -126,4 +138,47 @@ test "a near tie is decided rightly at every distance of a far point" {
   points = on_line([1.0, 1.001, far])
   expect pair(predicted_at([0.0, 0.001]), points, 1e100) == [0, 1]
   expect pair(predicted_at([0.001, 0.0]), points, 1e100) == [1, 0]
+}
+
+// The hidden track may be right on the point, so that no distance in the first answer says how far
+// to look for a better one.
+test "a lone point goes to a hidden track just if that's clearly nearer, at every scale" (
+  seed: Int,
+) {
+  var rng = random.new(seed)
+  scale = 2.0.powi(rng.below(200) - 100)
+  stickiness = scale * (F64(rng.below(8)) + 0.5)
+  (seen_gap, hidden_gap) = (scale * F64(rng.below(8)), scale * F64(rng.below(8) * rng.below(2)))
+  seen = Prediction { position: Point { x: seen_gap, y: 0.0 }, is_announced: true, stickiness }
+  hidden = Prediction { position: Point { x: 0.0, y: hidden_gap }, is_announced: true }
+
+  far = List.filled_by(rng.below(3), _ => far_point(edit rng) * scale)
+  still = far.map(position => Prediction { position, is_announced: true, stickiness })
+  limit = each(8.0 * scale, 1e6 * scale, 1e100)
+  picks = pair([hidden, seen] + still, [Point.zero()] + far, limit)
+
+  is_clearly_nearer = hidden_gap.powi(2) + stickiness.powi(2) < seen_gap.powi(2)
+  expect picks[..2] == if is_clearly_nearer { [0, none] } else { [none, 0] }
+}
+
+// Whole numbers put many points exactly at the limit.
+test "no stickiness changes what a track can reach" (seed: Int) {
+  var rng = random.new(seed)
+  scene = List.filled_by(12, _ => Point { x: F64(rng.below(20)), y: F64(rng.below(5)) })
+  stickiness = each(0.0, 1e-9, 3.0, 5.0)
+  predictions = scene[..6].map(position => random_prediction(edit rng, position, stickiness))
+  points = scene[6..]
+
+  picks = pair(predictions, points, 5.0)
+  for at, predicted in predictions {
+    if picks[at] is some(index) {
+      expect plain_cost(predicted, points[index]) <= 25.0
+      continue
+    }
+
+    for point in points {
+      if plain_cost(predicted, point) > 25.0 { continue }
+      expect predictions.count(other => plain_cost(other, point) <= 25.0) > 1
+    }
+  }
 }

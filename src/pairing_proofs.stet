@@ -97,13 +97,15 @@ spec fn total_cost(picks: [Size?], predictions: [Prediction], points: [Point], u
 }
 
 // A point costs its squared distance, in 2^56ths of the unit and rounded down. Going without costs
-// just over the unit, or twice that if the track is announced.
+// just over the unit. If the track is announced, it costs twice that plus its squared stickiness,
+// which counts for one unit at most.
 spec fn cost_of(pick: Size?, predicted: Prediction, points: [Point], unit: F64) -> Cost {
   steps = 1 << 56
   if pick is some(index) and index < points.size {
     (squared_gap(predicted.position, points[index]) / unit * F64(steps)).to_int(0, steps) else steps
   } else if predicted.is_announced {
-    2 * (steps + 1)
+    extra = min(predicted.stickiness * predicted.stickiness, unit)
+    2 * (steps + 1) + ((extra / unit * F64(steps)).to_int(0, steps) else steps)
   } else {
     steps + 1
   }

@@ -71,6 +71,10 @@ fn PlainTracker.cheapest(self, points: [Point], picks: [Size?]) -> (List<Size?>,
 
   var best = @cheapest(points, picks + [none])
   best.1 += if track.id is none { squared_limit } else { 2.0 * squared_limit }
+  if track.id is not none and track.last_hit().frame == @frame - 1 {
+    best.1 += @settings.stickiness * @settings.stickiness
+  }
+
   for index, point in points {
     cost = (point - predicted).length_squared()
     if cost > squared_limit or picks.has(index) { continue }
@@ -164,15 +168,18 @@ fn random_point(edit rng: random.Rng, reach: F64) -> Point {
   Point { x: 2.0 * rng.float() - 1.0, y: 2.0 * rng.float() - 1.0 } * reach
 }
 
-fn random_settings(edit rng: random.Rng) -> Settings {
+// `share` is how much of the limit the stickiness is.
+fn random_settings(edit rng: random.Rng, share: F64) -> Settings {
   min_hits = 1 + rng.below(4)
+  max_distance = 1.0 + 3.0 * rng.float()
   Settings {
-    max_distance: 1.0 + 3.0 * rng.float(),
+    max_distance,
     min_hits,
     recent_frames: min_hits + rng.below(4),
     max_hidden_frames: rng.below(4),
     smoothing: [0.0, 0.3, 0.5, 0.9, 1.0][rng.below(5)],
     initial_velocity: random_point(edit rng, F64(rng.below(2))),
+    stickiness: max_distance * share,
   }
 }
 
@@ -180,7 +187,7 @@ fn random_settings(edit rng: random.Rng) -> Settings {
 // no two pairings tie, and there's only one right answer.
 test "it reports just what the plain tracker does" (seed: Int) {
   var rng = random.new(seed)
-  settings = random_settings(edit rng)
+  settings = random_settings(edit rng, each(0.0, 0.4, 1.0))
   var tracker = Tracker.new(settings), plain = PlainTracker { settings }
   for _ in 0..40 {
     points = List.filled_by(rng.below(4), _ => random_point(edit rng, 3.0))
