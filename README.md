@@ -52,16 +52,28 @@ demo/main.stet is a longer example, with two fingers, a dropout and a speck of d
 | `max_hidden_frames` | 5 | How many frames in a row a track can miss. It ends if it misses one more. |
 | `smoothing` | 0.5 | From 0, which follows the points exactly, to 1. More removes more jitter, but lags on turns. |
 | `initial_velocity` | zero | How a track is assumed to move until its second hit. Set it for a fast belt. |
+| `stickiness` | 0 | A distance from 0 to `max_distance`. More favors a track that was just seen over a hidden one. Set it if blobs can merge. |
 
 ## How it works
 Each track predicts its next position from a line that's fitted to its detections. Tracks and points
 are then paired at the lowest total cost. A pairing costs its squared distance, a tentative track
-that gets no point costs `max_distance` squared, and an announced one costs twice that. A point
-that's left over starts a tentative track, which you don't see until it's announced.
+that gets no point costs `max_distance` squared, and an announced one costs twice that. If the
+announced one took a point in the previous frame, it costs `stickiness` squared more. A point that's
+left over starts a tentative track, which you don't see until it's announced.
 
 **If `max_distance` is more than the blobs' spacing,** a track that's right on its point can lose it,
 when that lowers the total. With still tracks at 0 and 8, a limit of 10 and points at 8 and 16, both
 tracks move along.
+
+## When blobs merge
+When two blobs become one, as fingers do in a pinch, jitter can pass the point back and forth between
+their tracks, which keeps both alive. If you see that, set `stickiness` to about five times the
+standard deviation of your sensor's jitter. A hidden track then only wins a lone point from one that
+was just seen if its squared distance is less by `stickiness` squared. So the blob keeps one
+identifier unless it jumps that far, and the spare track ends.
+
+The points alone can't tell a merge from two neighbors that flicker in turn. So **real neighbors that
+are no farther apart than about `stickiness` swap more easily when they flicker.**
 
 ## Speed
 Keep `max_distance` near the most that a blob can stray from its prediction. Memory grows with the
@@ -82,9 +94,9 @@ For every call that returns:
   starts one.
 - No track takes a point that's beyond the limit from its predicted position, which is its position
   plus its velocity.
-- No other pairing within the limit costs less, counting tentative and hidden tracks. That's at the
-  costs above, after they're rounded to whole steps as NOTES.md says. Call a pair close if it
-  costs under 2^24 steps, as when a blob stands still.
+- No other pairing within the limit costs less, counting tentative and hidden tracks and
+  `stickiness`. That's at the costs above, after they're put in whole steps as NOTES.md says. Call a
+  pair close if it costs under 2^24 steps, as when a blob stands still.
   - It's exact in a frame with at most one close pair, and in one whose close pairs are all taken.
   - In a frame with several, where one of them loses out, it's to within two steps for each track.
 - A track that gets no point coasts to its predicted position, and keeps its velocity.
@@ -112,8 +124,10 @@ offered every point within the limit, at the right cost, is proved.
 - The smoothing: the position and velocity that a track has after it takes a point, and that they
   stay finite. The proofs hold whatever those are, so they don't say that a track follows its blob.
   Simulated scenes test that.
-- That a huge limit or a far point doesn't blur small distances. The proof allows any pairing among
-  costs that round to 0.
+- That a huge limit or a far point doesn't blur small distances or `stickiness`. The proof allows any
+  pairing among costs that round to 0, and takes the cap on `stickiness` in NOTES.md as given.
+- That a merged blob keeps one identifier, and that a track never goes without a point that only it
+  can reach.
 - The defaults, and which setting a `BadSetting` names.
 
 Time and memory are only measured.

@@ -59,11 +59,17 @@ fn finer_rows(
   has_close_pick = picks.any(pick => pick is some(offer) and offer.cost < close_cost)
   if not has_close_pick or not passes_over_close_offer(rows, picks) { return none }
 
-  // The unit is more than the close pairs add up to, so no saving among them can pay for a miss.
+  // The unit is more than the close costs add up to, so no saving among them can pay for a miss.
+  // A missed track's stickiness can be one of them. It has to count, or the track wouldn't be
+  // offered the points that it could win from a nearer one.
   var unit = 0.0
-  for at in 0..rows.size {
-    if picks[at] is some(pick) and pick.cost < close_cost {
-      unit += 2.0 * squared_distance(predictions[at].position, points[pick.column])
+  for at, predicted in predictions {
+    if picks[at] is some(pick) {
+      if pick.cost < close_cost {
+        unit += 2.0 * squared_distance(predicted.position, points[pick.column])
+      }
+    } else if rows[at].skip_cost < announced_miss_cost + close_cost {
+      unit += 2.0 * (predicted.stickiness * predicted.stickiness)
     }
   }
 
@@ -77,7 +83,7 @@ fn finer_rows(
       if squared <= unit { Offer { ..offer, cost: to_cost(squared / unit) } } else { none }
     })
 
-    Row { offers, skip_cost: rows[at].skip_cost }
+    Row { offers, skip_cost: miss_cost(predictions[at], unit) }
   })
 }
 
@@ -97,7 +103,7 @@ fn passes_over_close_offer(rows: [Row], picks: [Offer?]) -> Bool {
 // A row that keeps its column, since giving that up costs more than any other row's miss. Its cost
 // isn't a close one, so it stays settled in later rounds.
 fn settled_row(column: Size) -> Row {
-  Row { offers: [Offer { column, cost: full_cost }], skip_cost: 4 * full_cost }
+  Row { offers: [Offer { column, cost: close_cost }], skip_cost: 4 * full_cost }
 }
 
 // The row's own offer of the column that `finer` is for.

@@ -52,7 +52,7 @@ pub fn step(edit blobs: List<Blob>, edit next_id: Id, input: Input) -> List<Blob
       and identical(result, leaving(moved, input.settings))
   }
 
-  predictions = blobs.map(prediction_of)
+  predictions = blobs.map(blob => prediction_of(blob, input.settings))
   prove identical(predictions, expected(blobs, input.settings))
   picks = pairing.pair(predictions, input.points, input.settings.max_distance)
   advance(edit blobs, picks, input)
@@ -68,8 +68,10 @@ pub fn step(edit blobs: List<Blob>, edit next_id: Id, input: Input) -> List<Blob
   gone
 }
 
-fn prediction_of(blob: Blob) -> Prediction {
-  Prediction { position: blob.motion.prediction(), is_announced: blob.id is not none }
+fn prediction_of(blob: Blob, settings: Settings) -> Prediction {
+  is_announced = blob.id is not none
+  stickiness = if is_announced and blob.detection is not none { settings.stickiness } else { 0.0 }
+  Prediction { position: blob.motion.prediction(), is_announced, stickiness }
 }
 
 // Gives each blob the point that was picked for it, or else lets it coast.

@@ -11,6 +11,9 @@ import ./point { Limit, Point, are_finite, is_within, squared_distance, squared_
 // The solver's costs are whole numbers, and this is the cost of a pairing at the distance limit.
 const full_cost = 1 << 56
 
+// What it costs an announced track to go without a detection, before any stickiness.
+const announced_miss_cost = 2 * (full_cost + 1)
+
 // Where a track is expected in this frame. If it's announced and gets no point, that costs
 // `stickiness` squared extra. The tracks of a frame that have any stickiness all have the same.
 pub data Prediction { position: Point, is_announced: Bool, stickiness: F64 = 0.0 }
@@ -68,7 +71,7 @@ fn rows_for(predictions: [Prediction], points: [Point], limit: Limit, unit: F64)
 
     nearby.find_near(predicted.position, edit found)
     offers = found.map(each => Offer { column: each.index, cost: to_cost(each.squared / unit) })
-    rows.push(Row { offers, skip_cost: miss_cost(predicted) })
+    rows.push(Row { offers, skip_cost: miss_cost(predicted, unit) })
   }
 
   rows
@@ -76,8 +79,12 @@ fn rows_for(predictions: [Prediction], points: [Point], limit: Limit, unit: F64)
 
 // Going without a detection costs more than any pairing. It costs an announced track twice as much,
 // or else a stray detection beside a blob would start a track that competes for its identity.
-fn miss_cost(predicted: Prediction) -> Cost {
-  if predicted.is_announced { 2 * (full_cost + 1) } else { full_cost + 1 }
+fn miss_cost(predicted: Prediction, unit: F64) -> Cost {
+  if not predicted.is_announced { return full_cost + 1 }
+
+  // Stickiness can only exceed a unit that's already more than any saving in distance, so counting
+  // it as one unit leads to the same choices.
+  announced_miss_cost + to_cost(min(predicted.stickiness * predicted.stickiness, unit) / unit)
 }
 
 // Returns the squared distance that costs `full_cost`. That's the squared limit, unless the limit
