@@ -61,9 +61,29 @@ fn follow_nudge(blob_count: Size) {
   }
 }
 
+// A row of pairs all merge, and each point then jitters between its two tracks. The far blob makes
+// the others' costs round to 0 at first, and the limit puts every pair in reach if it's huge.
+fn follow_pinches(pair_count: Size, max_distance: F64) {
+  var tracker = Tracker.new(Settings { max_distance, min_hits: 1, stickiness: 3.0 })
+  far = Point { x: 1e15, y: 0.0 }
+  row_at = List.filled_by(pair_count, at => 8.0 * F64(at))
+  _ = tracker.update(
+    row_at.map(y => Point { x: 0.0, y }) + [far] + row_at.map(y => Point { x: 2.0, y })
+  )
+  for number in 0..6 {
+    points = row_at.map(y => Point { x: 0.5 + F64(number % 2), y }) + [far]
+    tracks = tracker.update(points).tracks
+    is_right = tracks[..points.size].all(track => track.detection == track.id - 1)
+      and tracks.size == points.size + if number < 5 { pair_count } else { 0 }
+    if not is_right { panic("a merged blob didn't keep one identifier") }
+  }
+}
+
 fn main() {
   follow_long_belt(100_000)
   follow_pile(1000)
   follow_jolt(500)
   follow_nudge(100_000)
+  follow_pinches(50_000, 10.0)
+  follow_pinches(300, 1e100)
 }
