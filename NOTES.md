@@ -2,26 +2,38 @@
 
 ## Rules that must always hold
 1. A detection joins at most one track, and a track takes at most one detection in a frame.
-2. No pairing exceeds the distance limit.
-3. The pairings in a frame have the lowest total cost, with `stickiness` counted, however long they
-   take to find.
+2. No track takes a point beyond its own limit, which is never more than `max_distance`, or after
+   going unseen for longer than `max_hidden_time`.
+3. The pairings in a frame have the lowest total cost of those that keep every track within its own
+   limit, with `stickiness` counted, however long they take to find.
 4. An identifier is never reused.
 5. A track is announced only after enough hits in its recent frames.
-6. An announced track is reported in every frame until it has been hidden for too long, and then it
-   gets exactly one summary.
-7. A frame that's refused changes nothing.
-8. No `stickiness` lets a track take a point beyond the limit, or stops it taking one that no other
+6. An announced track is reported in every frame until it has been hidden for too many frames or
+   unseen for too long a time, and then it gets exactly one summary.
+7. A frame that's refused changes nothing, the clock included.
+8. No `stickiness` lets a track take a point beyond its limit, or stops it taking one that no other
    track can reach when it has no other.
 9. A `stickiness` of 0 changes no answer.
+10. Adding the same amount to every frame's time, within range, changes nothing but the times
+    reported.
+11. A frame without a time is never refused for its time, and a long gap takes no more work than a
+    short one.
 
 ## Other rules
 - Identifiers count up from 1 in the order that tracks are announced, and frames count from 0.
   `finish` resets neither. Each tracker counts for itself, and so does a copy of one.
+- `finish` doesn't reset the clock either. It lets the next frame that's accepted have any time in
+  range, and if that frame has none, it's at the previous frame's time plus 1.
+- Frames without a time count on past 4 × 10^18. No time can then be given until `finish`.
 - A tentative track is dropped without a summary, once it has missed more frames in a row than
-  `max_hidden_frames` or than `recent_frames - min_hits`.
-- A point exactly at the distance limit is within it. A miss costs just over what README.md gives,
-  so a track takes such a point rather than go without.
-- Costs are rounded down to steps of 2^-56 of the squared limit, or finer if the limit dwarfs the
+  `max_hidden_frames` or than `recent_frames - min_hits`, or is unseen for over `max_hidden_time`.
+- Times are subtracted and compared as whole numbers. Only a gap is rounded to a float, for motion
+  and for a track's own limit, so one over 2^53 can be off by 1 part in 2^53.
+- A point exactly at a track's limit is within it. A miss costs just over what README.md gives, so a
+  track takes such a point rather than go without.
+- A track's own limit holds however small it is. At 0, it only takes a point that's exactly at its
+  predicted position.
+- Costs are rounded down to steps of 2^-56 of `max_distance` squared, or finer if that dwarfs the
   scene. Pairs that cost under 2^24 steps are paired again in finer ones, so rounding only decides
   near ties: about 1 part in 2^24 of the squared distances at stake.
 - `stickiness` squared is rounded to the same steps, and works however large the limit is and whatever
@@ -31,4 +43,5 @@
   gives the same answer.
 - `max_distance` has to be from 1e-100 to 1e100, and each axis of `initial_velocity` within 1e100 of
   0, so that no arithmetic overflows. Any finite point is accepted.
-- A `BadSetting` only names `stickiness` if every other setting is in range.
+- A `BadSetting` names the first setting that's out of range, in the order of README.md's table. A
+  bad `stray_speed` is refused even while `base_distance` is unset.
