@@ -34,7 +34,7 @@ pub fn Blob.hit(edit self, frame: Size, detection: Size, point: Point, settings:
 
   @detection = detection
   @hidden_frames = 0
-  @motion.follow(point, settings.smoothing)
+  @motion.follow(1, point, settings.smoothing)
   history.add_hit(edit @history, frame, @motion.position)
   if @id is none {
     @recent_hits.retain(hit => frame - hit < settings.recent_frames)
@@ -45,7 +45,7 @@ pub fn Blob.hit(edit self, frame: Size, detection: Size, point: Point, settings:
 pub fn Blob.miss(edit self) {
   @detection = none
   @hidden_frames += 1
-  @motion.coast()
+  @motion.coast(1)
 }
 
 pub fn Blob.is_ready(self, settings: Settings) -> Bool {

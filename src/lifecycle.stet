@@ -71,7 +71,7 @@ pub fn step(edit blobs: List<Blob>, edit next_id: Id, input: Input) -> List<Blob
 fn prediction_of(blob: Blob, settings: Settings) -> Prediction {
   is_announced = blob.id is not none
   stickiness = if is_announced and blob.detection is not none { settings.stickiness } else { 0.0 }
-  Prediction { position: blob.motion.prediction(), is_announced, stickiness }
+  Prediction { position: blob.motion.prediction(1), is_announced, stickiness }
 }
 
 // Gives each blob the point that was picked for it, or else lets it coast.
@@ -81,7 +81,7 @@ fn advance(edit blobs: [Blob], picks: [Size?], input: Input) {
     if pick is some(index) {
       pairing.is_in_reach(
         index,
-        blobs[at].motion.prediction(),
+        blobs[at].motion.prediction(1),
         input.points,
         input.settings.max_distance,
       )

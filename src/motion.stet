@@ -2,14 +2,15 @@
 //
 // The estimate is the straight line that best fits the detections, by least squares, where each
 // new detection multiplies the weights of the earlier ones by `smoothing`. That's an alpha-beta
-// filter whose gains adapt, so it has no lag at the start, and allows for frames with no detection.
+// filter whose gains adapt, so it has no lag at the start, and allows for uneven gaps.
 
 import ./point { Point }
 
 pub type Smoothing = F64 where 0.0 <= it <= 1.0
 
-// `velocity` is per frame. The private fields describe when the detections were made: their total
-// weight, their weighted mean age in frames, and the weighted sum of squares around that mean.
+// `velocity` is per unit of time. The private fields describe when the detections were made: their
+// total weight, their weighted mean age, and the weighted sum of squares around that mean. Ages
+// keep their detail in a float, where a time such as nanoseconds since 1970 wouldn't.
 pub type Motion {
   pub readonly position: Point,
   pub readonly velocity: Point,
@@ -21,18 +22,18 @@ pub type Motion {
 // `velocity` is only a guess, which the second detection replaces.
 pub fn Motion.new(position: Point, velocity: Point) -> Motion { Motion { position, velocity } }
 
-// Where the blob should be in the next frame.
-pub fn Motion.prediction(self) -> Point { @position + @velocity }
+// Where the blob should be after `elapsed` more time.
+pub fn Motion.prediction(self, elapsed: Int) -> Point { @position + @velocity * F64(elapsed) }
 
-// Moves on to the next frame, in which the blob wasn't detected.
-pub fn Motion.coast(edit self) {
-  @position = @prediction()
-  @mean_age += 1.0
+// Moves on to a frame that's `elapsed` later, in which the blob wasn't detected.
+pub fn Motion.coast(edit self, elapsed: Int) {
+  @position = @prediction(elapsed)
+  @mean_age += F64(elapsed)
 }
 
-// Moves on to the next frame, in which the blob was detected at `detected`.
-pub fn Motion.follow(edit self, detected: Point, smoothing: Smoothing) {
-  @coast()
+// Moves on to a frame that's `elapsed` later, in which the blob was detected at `detected`.
+pub fn Motion.follow(edit self, elapsed: Int, detected: Point, smoothing: Smoothing) {
+  @coast(elapsed)
   weight = smoothing * @weight + 1.0
 
   // These two leave out a factor of `smoothing`. It cancels in the gain, where it could be 0 / 0.
