@@ -95,71 +95,19 @@ pub fn Tracker.update(edit self, points: [Point]) -> Frame fails BadPoint {
     bad.index < points.size and not point.are_finite([points[bad.index]])
   }
 
-  claim if succeeds {
-    result.number == old @frame_count and @frame_count == result.number + 1
-  }
+  claim if succeeds { is_next_frame(result, old self, self, points) }
 
-  // No detection joins two tracks, and no track is reported twice, so none takes two detections.
-  claim if succeeds {
-    every j in 0..result.tracks.size {
-      every i in 0..j { are_apart(result.tracks[i], result.tracks[j]) }
-    }
-  }
+  check_points(points)
+  @take_frame(points)
+}
 
-  // A new track's identifier has never been given out. Any other track was there before.
-  claim if succeeds {
-    every track in result.tracks {
-      track.id < @next_id
-        and if track.is_new { track.id >= old @next_id } else { (old self).has(track.id) }
-    }
-  }
-
-  // Each track keeps to the distance limit, and was only announced after enough recent hits.
-  claim if succeeds {
-    every track in result.tracks {
-      starts_here(track, points, @settings)
-        or any before in old @blobs { follows(track, before, points, old @frame_count, @settings) }
-    }
-  }
-
-  // A track is reported until it has been hidden for too long, and then it gets one summary.
-  claim if succeeds {
-    every before in old @blobs {
-      if before.id is some(id) {
-        (any track in result.tracks { track.id == id }) or summarizes(result.ended, id)
-      }
-    }
-  }
-
-  claim if succeeds {
-    every track in result.tracks {
-      @has(track.id) and track.hidden_frames <= @settings.max_hidden_frames
-    }
-  }
-
-  claim if succeeds {
-    has_no_repeats(result.ended) and every summary in result.ended {
-      not @has(summary.id) and any before in old @blobs {
-        before.id == summary.id and before.hidden_frames >= @settings.max_hidden_frames
-      }
-    }
-  }
-
-  // Every blob, tentative or not, is moved on by the cheapest pairing, and then dropped or
-  // announced as soon as that's due.
-  spec given = Input { frame: old @frame_count, points, settings: old @settings }
-  claim if succeeds {
-    any moved: List<Blob> {
-      is_moved_on(moved, old @blobs, given)
-        and is_paired_cheapest(moved, old @blobs, given)
-        and are_announced(@blobs, staying(moved, @settings), old @next_id, @next_id, @settings)
-        and are_summaries_of(result.ended, leaving(moved, @settings))
-    }
-  }
-
-  claim if succeeds { are_reports_of(result.tracks, @blobs, old @next_id) }
-
+fn check_points(points: [Point]) fails BadPoint {
   if points.find_where(each => not point.is_finite(each)) is some(index) { fail BadPoint { index } }
+}
+
+fn Tracker.take_frame(edit self, points: [Point]) -> Frame {
+  proved require point.are_finite(points)
+  claim is_next_frame(result, old self, self, points)
 
   number = @frame_count
   first_new_id = @next_id
@@ -196,6 +144,81 @@ fn track_of(blob: Blob, first_new_id: Id) -> Track? {
 }
 
 fn summary_of(blob: Blob) -> Summary? { Summary { id: try blob.id, history: blob.history } }
+
+// All of the rules of a frame that's accepted, and that takes a tracker from `was` to `now`.
+spec fn is_next_frame(frame: Frame, was: Tracker, now: Tracker, points: [Point]) -> Bool {
+  frame.number == was.frame_count
+    and now.frame_count == frame.number + 1
+    and are_all_apart(frame.tracks)
+    and reuses_no_id(frame, was, now)
+    and keeps_to_settings(frame, was, points)
+    and loses_no_track(frame, was)
+    and ends_just_when_due(frame, was, now)
+    and moves_every_blob(frame, was, now, points)
+    and are_reports_of(frame.tracks, now.blobs, was.next_id)
+}
+
+// No detection joins two tracks, and no track is reported twice, so none takes two detections.
+spec fn are_all_apart(tracks: [Track]) -> Bool {
+  every j in 0..tracks.size {
+    every i in 0..j { are_apart(tracks[i], tracks[j]) }
+  }
+}
+
+// A new track's identifier has never been given out. Any other track was there before.
+spec fn reuses_no_id(frame: Frame, was: Tracker, now: Tracker) -> Bool {
+  every track in frame.tracks {
+    track.id < now.next_id
+      and if track.is_new { track.id >= was.next_id } else { was.has(track.id) }
+  }
+}
+
+// Each track keeps to the distance limit, and was only announced after enough recent hits.
+spec fn keeps_to_settings(frame: Frame, was: Tracker, points: [Point]) -> Bool {
+  every track in frame.tracks {
+    starts_here(track, points, was.settings)
+      or any before in was.blobs { follows(track, before, points, frame.number, was.settings) }
+  }
+}
+
+// An announced track is either reported again or gets a summary.
+spec fn loses_no_track(frame: Frame, was: Tracker) -> Bool {
+  every before in was.blobs {
+    if before.id is some(id) {
+      (any track in frame.tracks { track.id == id }) or summarizes(frame.ended, id)
+    }
+  }
+}
+
+// A track is reported until it has been hidden for too long, and then it gets one summary.
+spec fn ends_just_when_due(frame: Frame, was: Tracker, now: Tracker) -> Bool {
+  max_hidden = was.settings.max_hidden_frames
+  (every track in frame.tracks { now.has(track.id) and track.hidden_frames <= max_hidden })
+    and has_no_repeats(frame.ended)
+    and every summary in frame.ended {
+      not now.has(summary.id) and any before in was.blobs {
+        before.id == summary.id and before.hidden_frames >= max_hidden
+      }
+    }
+}
+
+// Every blob, tentative or not, is moved on by the cheapest pairing, and then dropped or announced
+// as soon as that's due.
+spec fn moves_every_blob(frame: Frame, was: Tracker, now: Tracker, points: [Point]) -> Bool {
+  given = Input { frame: frame.number, points, settings: was.settings }
+  any moved: List<Blob> {
+    is_moved_on(moved, was.blobs, given)
+      and is_paired_cheapest(moved, was.blobs, given)
+      and are_announced(
+        now.blobs,
+        staying(moved, was.settings),
+        was.next_id,
+        now.next_id,
+        was.settings,
+      )
+      and are_summaries_of(frame.ended, leaving(moved, was.settings))
+  }
+}
 
 // Whether a track with this identifier has been announced, and hasn't ended.
 pub spec fn Tracker.has(self, id: Id) -> Bool { has_id(@blobs, id) }
