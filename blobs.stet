@@ -1,7 +1,8 @@
 // Links unlabeled detections from successive frames into lasting tracks.
 //
-// Make a Tracker, and pass each frame's points to `update`. It pairs them with where it predicts
-// its tracks to be, and reports each track under an identifier that it never uses for another.
+// Make a Tracker, and pass each frame's points to `update`, or to `update_at` with their time. It
+// pairs them with where it predicts its tracks to be, and reports each track under an identifier
+// that it never uses for another.
 
 pub module
 
@@ -12,12 +13,14 @@ import ./src/lifecycle {
 }
 import ./src/point
 import ./src/settings
+import ./src/tick { Tick, max_time }
 
 pub type BadSetting = settings.BadSetting
 pub type History = history.History
 pub type Id = blob.Id
 pub type Point = point.Point
 pub type Settings = settings.Settings
+pub type Time = tick.Time
 
 // An announced track, as of one frame.
 pub data Track {
@@ -35,7 +38,7 @@ pub data Track {
   // Where it is, smoothed. If it's hidden, that's where it would be if it kept its velocity.
   position: Point,
 
-  // How far it moves in a frame.
+  // How far it moves in a unit of time.
   velocity: Point,
 }
 
@@ -43,7 +46,7 @@ pub data Track {
 pub data Summary { id: Id, history: History }
 
 // What a tracker made of one frame. Frames are numbered from 0, and the oldest track comes first.
-pub data Frame { number: Size, tracks: List<Track>, ended: List<Summary> }
+pub data Frame { number: Size, time: Time, tracks: List<Track>, ended: List<Summary> }
 
 // The point at this index has a coordinate that's infinite or isn't a number.
 pub data BadPoint { index: Size }
@@ -52,17 +55,35 @@ pub BadPoint is Shown {
   fn text(self) -> Text { "point {@index} isn't finite" }
 }
 
-// Every identifier under `next_id` has been given out, and no other has.
+// This time is out of range, or isn't later than the previous frame's.
+pub data BadTime { time: Int }
+
+pub BadTime is Shown {
+  fn text(self) -> Text {
+    "time {@time} has to be from 0 to 4e18, and later than the previous frame's"
+  }
+}
+
+// Every identifier under `next_id` has been given out, and no other has. `last_time` is the latest
+// frame's, and `is_running` says whether there has been a frame since it was made or finished.
 pub type Tracker {
   pub readonly settings: Settings,
   pub readonly frame_count: Size = 0,
   pub readonly next_id: Id = 1,
+  pub readonly last_time: Time? = none,
+  pub readonly is_running: Bool = false,
   blobs: List<Blob> = [],
 }
   claim @settings.is_in_range() and has_distinct_ids(@blobs, @next_id)
   // No frame is counted twice among a blob's hits.
   claim every blob in @blobs { blob.has_hits_before(@frame_count) }
   claim every blob in @blobs { blob.may_stay(@settings) }
+  // No track lives through a restart of the clock, so time never runs backward for one.
+  claim every blob in @blobs {
+    @is_running
+      and @last_time is some(time)
+      and blob.history.first_time <= blob.history.last_time <= time
+  }
   claim every pub method {
     @next_id >= old @next_id
       and @frame_count >= old @frame_count
@@ -82,11 +103,14 @@ pub fn Tracker.new(settings: Settings) -> Tracker fails BadSetting {
     result.frame_count == 0 and result.next_id == 1 and result.blobs.is_empty()
   }
 
+  claim if succeeds { result.last_time is none and not result.is_running }
+
   if settings.problem() is some(problem) { fail problem }
   Tracker { settings }
 }
 
-// Takes the next frame's detections, in any order. Call it for every frame, even an empty one.
+// Takes the next frame's detections, in any order. Call it for every frame, even an empty one. The
+// frame's time is the previous one's plus 1, or 0 for the very first.
 pub fn Tracker.update(edit self, points: [Point]) -> Frame fails BadPoint {
   // A frame is refused just if it has a bad point, and then nothing changes.
   claim fails == any each in points { not each.x.is_finite() or not each.y.is_finite() }
@@ -95,39 +119,71 @@ pub fn Tracker.update(edit self, points: [Point]) -> Frame fails BadPoint {
     bad.index < points.size and not point.are_finite([points[bad.index]])
   }
 
+  claim if succeeds {
+    result.time == if old @last_time is some(last) { last + 1 } else { 0 }
+  }
+
   claim if succeeds { is_next_frame(result, old self, self, points) }
 
   check_points(points)
-  @take_frame(points)
+  @take_frame(if @last_time is some(last) { last + 1 } else { 0 }, points)
+}
+
+// Does the same for a frame whose time is known. That's from 0 to 4e18, in any unit, and has to be
+// later than the previous frame's, unless the tracker is new or has just been finished.
+pub fn Tracker.update_at(edit self, time: Int, points: [Point]) -> Frame fails BadPoint | BadTime {
+  // A frame is refused just if it has a bad point or a bad time, and then nothing changes.
+  claim succeeds == (point.are_finite(points) and (old self).accepts_time(time))
+  claim if fails { identical(self, old self) }
+  claim if fails BadPoint(bad) {
+    bad.index < points.size and not point.are_finite([points[bad.index]])
+  }
+
+  claim if fails BadTime(bad) { bad.time == time and point.are_finite(points) }
+  claim if succeeds {
+    result.time == time and is_next_frame(result, old self, self, points)
+  }
+
+  check_points(points)
+  is_too_early = @is_running and @last_time is some(last) and time <= last
+  if is_too_early or not (0 <= time <= max_time) { fail BadTime { time } }
+  @take_frame(time, points)
 }
 
 fn check_points(points: [Point]) fails BadPoint {
   if points.find_where(each => not point.is_finite(each)) is some(index) { fail BadPoint { index } }
 }
 
-fn Tracker.take_frame(edit self, points: [Point]) -> Frame {
+fn Tracker.take_frame(edit self, time: Time, points: [Point]) -> Frame {
   proved require point.are_finite(points)
-  claim is_next_frame(result, old self, self, points)
+  proved require if @is_running and @last_time is some(last) { time > last }
+  claim result.time == time and is_next_frame(result, old self, self, points)
 
-  number = @frame_count
+  now = Tick { frame: @frame_count, time, elapsed: time - (@last_time else time) }
   first_new_id = @next_id
-  input = Input { frame: number, points, settings: @settings }
+  input = Input { now, points, settings: @settings }
   ended = lifecycle.step(edit @blobs, edit @next_id, input).filter_map(summary_of)
   @frame_count += 1
+  @last_time = time
+  @is_running = true
 
-  Frame { number, tracks: @blobs.filter_map(blob => track_of(blob, first_new_id)), ended }
+  tracks = @blobs.filter_map(blob => track_of(blob, first_new_id))
+  Frame { number: now.frame, time, tracks, ended }
 }
 
 // Ends every track, as at the end of a recording, and returns the summaries of those that were
 // announced. The tracker can be used again, and carries on numbering its frames and its tracks.
+// Its next frame can have any time, since a camera's clock may restart.
 pub fn Tracker.finish(edit self) -> List<Summary> {
   claim @blobs.is_empty() and has_no_repeats(result)
   claim every id: Id { summarizes(result, id) == (old self).has(id) }
   claim are_summaries_of(result, old @blobs)
   claim @frame_count == old @frame_count and @next_id == old @next_id
+  claim @last_time == old @last_time and not @is_running
 
   ended = @blobs.filter_map(summary_of)
   @blobs.clear()
+  @is_running = false
   ended
 }
 
@@ -145,17 +201,19 @@ fn track_of(blob: Blob, first_new_id: Id) -> Track? {
 
 fn summary_of(blob: Blob) -> Summary? { Summary { id: try blob.id, history: blob.history } }
 
-// All of the rules of a frame that's accepted, and that takes a tracker from `was` to `now`.
-spec fn is_next_frame(frame: Frame, was: Tracker, now: Tracker, points: [Point]) -> Bool {
+// All of the rules of a frame that's accepted, and that takes a tracker from `was` to `next`.
+spec fn is_next_frame(frame: Frame, was: Tracker, next: Tracker, points: [Point]) -> Bool {
   frame.number == was.frame_count
-    and now.frame_count == frame.number + 1
+    and next.frame_count == frame.number + 1
+    and next.last_time == frame.time
+    and next.is_running
     and are_all_apart(frame.tracks)
-    and reuses_no_id(frame, was, now)
+    and reuses_no_id(frame, was, next)
     and keeps_to_settings(frame, was, points)
     and loses_no_track(frame, was)
-    and ends_just_when_due(frame, was, now)
-    and moves_every_blob(frame, was, now, points)
-    and are_reports_of(frame.tracks, now.blobs, was.next_id)
+    and ends_just_when_due(frame, was, next)
+    and moves_every_blob(frame, was, next, points)
+    and are_reports_of(frame.tracks, next.blobs, was.next_id)
 }
 
 // No detection joins two tracks, and no track is reported twice, so none takes two detections.
@@ -166,9 +224,9 @@ spec fn are_all_apart(tracks: [Track]) -> Bool {
 }
 
 // A new track's identifier has never been given out. Any other track was there before.
-spec fn reuses_no_id(frame: Frame, was: Tracker, now: Tracker) -> Bool {
+spec fn reuses_no_id(frame: Frame, was: Tracker, next: Tracker) -> Bool {
   every track in frame.tracks {
-    track.id < now.next_id
+    track.id < next.next_id
       and if track.is_new { track.id >= was.next_id } else { was.has(track.id) }
   }
 }
@@ -176,8 +234,9 @@ spec fn reuses_no_id(frame: Frame, was: Tracker, now: Tracker) -> Bool {
 // Each track keeps to the distance limit, and was only announced after enough recent hits.
 spec fn keeps_to_settings(frame: Frame, was: Tracker, points: [Point]) -> Bool {
   every track in frame.tracks {
-    starts_here(track, points, was.settings)
-      or any before in was.blobs { follows(track, before, points, frame.number, was.settings) }
+    starts_here(track, points, was.settings) or any before in was.blobs {
+      follows(track, before, points, tick_of(frame, was), was.settings)
+    }
   }
 }
 
@@ -191,12 +250,12 @@ spec fn loses_no_track(frame: Frame, was: Tracker) -> Bool {
 }
 
 // A track is reported until it has been hidden for too long, and then it gets one summary.
-spec fn ends_just_when_due(frame: Frame, was: Tracker, now: Tracker) -> Bool {
+spec fn ends_just_when_due(frame: Frame, was: Tracker, next: Tracker) -> Bool {
   max_hidden = was.settings.max_hidden_frames
-  (every track in frame.tracks { now.has(track.id) and track.hidden_frames <= max_hidden })
+  (every track in frame.tracks { next.has(track.id) and track.hidden_frames <= max_hidden })
     and has_no_repeats(frame.ended)
     and every summary in frame.ended {
-      not now.has(summary.id) and any before in was.blobs {
+      not next.has(summary.id) and any before in was.blobs {
         before.id == summary.id and before.hidden_frames >= max_hidden
       }
     }
@@ -204,20 +263,32 @@ spec fn ends_just_when_due(frame: Frame, was: Tracker, now: Tracker) -> Bool {
 
 // Every blob, tentative or not, is moved on by the cheapest pairing, and then dropped or announced
 // as soon as that's due.
-spec fn moves_every_blob(frame: Frame, was: Tracker, now: Tracker, points: [Point]) -> Bool {
-  given = Input { frame: frame.number, points, settings: was.settings }
+spec fn moves_every_blob(frame: Frame, was: Tracker, next: Tracker, points: [Point]) -> Bool {
+  given = Input { now: tick_of(frame, was), points, settings: was.settings }
   any moved: List<Blob> {
     is_moved_on(moved, was.blobs, given)
       and is_paired_cheapest(moved, was.blobs, given)
       and are_announced(
-        now.blobs,
+        next.blobs,
         staying(moved, was.settings),
         was.next_id,
-        now.next_id,
+        next.next_id,
         was.settings,
       )
       and are_summaries_of(frame.ended, leaving(moved, was.settings))
   }
+}
+
+spec fn tick_of(frame: Frame, was: Tracker) -> Tick {
+  elapsed = if was.last_time is some(last) { frame.time - last } else { 0 }
+  Tick { frame: frame.number, time: frame.time, elapsed }
+}
+
+// Whether the next frame can be given this time. The number is written out again here, so that a
+// slip in `max_time` would show.
+pub spec fn Tracker.accepts_time(self, time: Int) -> Bool {
+  0 <= time <= 4_000_000_000_000_000_000
+    and if @is_running and @last_time is some(last) { time > last }
 }
 
 // Whether a track with this identifier has been announced, and hasn't ended.
@@ -278,17 +349,17 @@ spec fn follows(
   track: Track,
   before: Blob,
   points: [Point],
-  frame: Size,
+  now: Tick,
   settings: Settings,
 ) -> Bool {
-  predicted = before.motion.position + before.motion.velocity
+  predicted = before.heading_for(now)
   (if track.detection is some(index) {
     index < points.size and point.is_within(predicted, points[index], settings.max_distance)
   })
     and if track.is_new {
       before.id is none
         and track.detection is not none
-        and before.hits_in_window(frame, settings).size + 1 >= settings.min_hits
+        and before.hits_in_window(now.frame, settings).size + 1 >= settings.min_hits
     } else {
       before.id == track.id
         and track.hidden_frames

@@ -133,13 +133,16 @@ test "a summary comes once, and runs from the first detection to the last" {
   history = History {
     first_frame: 1,
     last_frame: 5,
+    first_time: 1,
+    last_time: 5,
     hits: 4,
     first_position: Point { x: 1.0, y: 0.0 },
     last_position: Point { x: 8.0, y: 0.0 },
     path_length: 11.0,
   }
 
-  expect tracker.update([]) == Frame { number: 7, tracks: [], ended: [Summary { id: 1, history }] }
+  expect tracker.update([])
+    == Frame { number: 7, time: 7, tracks: [], ended: [Summary { id: 1, history }] }
   expect tracker.update([]).ended.is_empty() and tracker.finish().is_empty()
 }
 

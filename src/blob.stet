@@ -4,6 +4,7 @@ import ./history { History }
 import ./motion { Motion }
 import ./point { Point, is_within }
 import ./settings { Settings }
+import ./tick { Tick }
 
 // A tracker numbers its tracks from 1, in the order that it announces them.
 pub type Id = Int where it >= 1
@@ -20,32 +21,32 @@ pub type Blob {
   pub readonly history: History,
 }
 
-pub fn Blob.new(frame: Size, detection: Size, point: Point, settings: Settings) -> Blob {
+pub fn Blob.new(now: Tick, detection: Size, point: Point, settings: Settings) -> Blob {
   Blob {
-    recent_hits: [frame],
+    recent_hits: [now.frame],
     detection,
     motion: Motion.new(point, settings.initial_velocity),
-    history: history.start(frame, point),
+    history: history.start(now, point),
   }
 }
 
-pub fn Blob.hit(edit self, frame: Size, detection: Size, point: Point, settings: Settings) {
-  claim if (old self).has_hits_before(frame) { @has_hits_before(frame + 1) }
+pub fn Blob.hit(edit self, now: Tick, detection: Size, point: Point, settings: Settings) {
+  claim if (old self).has_hits_before(now.frame) { @has_hits_before(now.frame + 1) }
 
   @detection = detection
   @hidden_frames = 0
-  @motion.follow(1, point, settings.smoothing)
-  history.add_hit(edit @history, frame, @motion.position)
+  @motion.follow(now.elapsed, point, settings.smoothing)
+  history.add_hit(edit @history, now, @motion.position)
   if @id is none {
-    @recent_hits.retain(hit => frame - hit < settings.recent_frames)
-    @recent_hits.push(frame)
+    @recent_hits.retain(hit => now.frame - hit < settings.recent_frames)
+    @recent_hits.push(now.frame)
   }
 }
 
-pub fn Blob.miss(edit self) {
+pub fn Blob.miss(edit self, now: Tick) {
   @detection = none
   @hidden_frames += 1
-  @motion.coast(1)
+  @motion.coast(now.elapsed)
 }
 
 pub fn Blob.is_ready(self, settings: Settings) -> Bool {
@@ -84,18 +85,18 @@ pub spec fn Blob.is_after_announcing(self, before: Blob, next_id: Int, settings:
 pub spec fn Blob.continues(
   self,
   before: Blob,
-  frame: Size,
+  now: Tick,
   points: [Point],
   settings: Settings,
 ) -> Bool {
-  predicted = before.motion.position + before.motion.velocity
+  predicted = before.heading_for(now)
   if @detection is some(index) {
     index < points.size
       and is_within(predicted, points[index], settings.max_distance)
       and @hidden_frames == 0
-      and @history.extends(before.history, frame, @motion.position)
+      and @history.extends(before.history, now, @motion.position)
       and (before.id is not none
-        or @recent_hits == before.hits_in_window(frame, settings) + [frame])
+        or @recent_hits == before.hits_in_window(now.frame, settings) + [now.frame])
   } else {
     @hidden_frames == before.hidden_frames + 1
       and @recent_hits == before.recent_hits
@@ -105,18 +106,23 @@ pub spec fn Blob.continues(
   }
 }
 
+// Where it would be by `now`, if it has kept its velocity since the previous frame.
+pub spec fn Blob.heading_for(self, now: Tick) -> Point {
+  @motion.position + @motion.velocity * F64(now.elapsed)
+}
+
 pub spec fn Blob.hits_in_window(self, frame: Size, settings: Settings) -> [Size] {
   @recent_hits.filter(hit => hit > frame - settings.recent_frames)
 }
 
 // It was first detected in this frame, and is exactly at its point.
-pub spec fn Blob.is_newborn(self, frame: Size, points: [Point], settings: Settings) -> Bool {
+pub spec fn Blob.is_newborn(self, now: Tick, points: [Point], settings: Settings) -> Bool {
   @detection is some(index)
     and index < points.size
     and identical(@motion.position, points[index])
     and identical(@motion.velocity, settings.initial_velocity)
-    and @history.is_only(frame, points[index])
-    and @recent_hits == [frame]
+    and @history.is_only(now, points[index])
+    and @recent_hits == [now.frame]
     and @hidden_frames == 0
 }
 

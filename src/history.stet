@@ -1,12 +1,17 @@
 // What a track has done so far, in a fixed amount of memory.
 
 import ./point { Point }
+import ./tick { Tick, Time }
 
 // It covers a track from its first detection to its last, so it includes the frames before the
 // track was announced, and leaves out any that it was hidden for at the end.
 pub data History {
   first_frame: Size,
   last_frame: Size,
+
+  // The times of those two frames.
+  first_time: Time,
+  last_time: Time,
 
   // The number of frames in which it was detected.
   hits: Size,
@@ -19,10 +24,12 @@ pub data History {
   path_length: F64,
 }
 
-pub fn start(frame: Size, position: Point) -> History {
+pub fn start(now: Tick, position: Point) -> History {
   History {
-    first_frame: frame,
-    last_frame: frame,
+    first_frame: now.frame,
+    last_frame: now.frame,
+    first_time: now.time,
+    last_time: now.time,
     hits: 1,
     first_position: position,
     last_position: position,
@@ -30,17 +37,20 @@ pub fn start(frame: Size, position: Point) -> History {
   }
 }
 
-pub fn add_hit(edit history: History, frame: Size, position: Point) {
-  history.last_frame = frame
+pub fn add_hit(edit history: History, now: Tick, position: Point) {
+  history.last_frame = now.frame
+  history.last_time = now.time
   history.hits += 1
   history.path_length += (position - history.last_position).length()
   history.last_position = position
 }
 
 // It covers just one detection.
-pub spec fn History.is_only(self, frame: Size, position: Point) -> Bool {
-  @first_frame == frame
-    and @last_frame == frame
+internal spec fn History.is_only(self, now: Tick, position: Point) -> Bool {
+  @first_frame == now.frame
+    and @last_frame == now.frame
+    and @first_time == now.time
+    and @last_time == now.time
     and @hits == 1
     and identical(@first_position, position)
     and identical(@last_position, position)
@@ -48,9 +58,11 @@ pub spec fn History.is_only(self, frame: Size, position: Point) -> Bool {
 }
 
 // It covers what `before` does, and one more detection.
-pub spec fn History.extends(self, before: History, frame: Size, position: Point) -> Bool {
+internal spec fn History.extends(self, before: History, now: Tick, position: Point) -> Bool {
   @first_frame == before.first_frame
-    and @last_frame == frame
+    and @last_frame == now.frame
+    and @first_time == before.first_time
+    and @last_time == now.time
     and @hits == before.hits + 1
     and identical(@first_position, before.first_position)
     and identical(@last_position, position)

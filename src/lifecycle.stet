@@ -4,17 +4,18 @@ import ./blob { Blob, Id }
 import ./pairing { Prediction }
 import ./point { Point, are_finite }
 import ./settings { Settings }
+import ./tick { Tick }
 
-// One frame's number and detections, and the settings to treat them by.
-pub data Input { frame: Size, points: [Point], settings: Settings }
+// When a frame is, its detections, and the settings to treat them by.
+pub data Input { now: Tick, points: [Point], settings: Settings }
 
 // Moves the blobs on by a frame, and returns those that are gone.
 pub fn step(edit blobs: List<Blob>, edit next_id: Id, input: Input) -> List<Blob> {
   proved require are_finite(input.points)
   proved require has_distinct_ids(blobs, next_id)
-  proved require every blob in blobs { blob.has_hits_before(input.frame) }
+  proved require every blob in blobs { blob.has_hits_before(input.now.frame) }
   claim has_distinct_ids(blobs, next_id) and next_id >= old next_id
-  claim every blob in blobs { blob.has_hits_before(input.frame + 1) }
+  claim every blob in blobs { blob.has_hits_before(input.now.frame + 1) }
   claim has_distinct_detections(blobs)
   claim every blob in blobs {
     if blob.id is some(id) and id < old next_id { has_id(old blobs, id) }
@@ -52,8 +53,8 @@ pub fn step(edit blobs: List<Blob>, edit next_id: Id, input: Input) -> List<Blob
       and identical(result, leaving(moved, input.settings))
   }
 
-  predictions = blobs.map(blob => prediction_of(blob, input.settings))
-  prove identical(predictions, expected(blobs, input.settings))
+  predictions = blobs.map(blob => prediction_of(blob, input.now, input.settings))
+  prove identical(predictions, expected(blobs, input.now, input.settings))
   picks = pairing.pair(predictions, input.points, input.settings.max_distance)
   advance(edit blobs, picks, input)
   start(edit blobs, picks, input)
@@ -68,10 +69,10 @@ pub fn step(edit blobs: List<Blob>, edit next_id: Id, input: Input) -> List<Blob
   gone
 }
 
-fn prediction_of(blob: Blob, settings: Settings) -> Prediction {
+fn prediction_of(blob: Blob, now: Tick, settings: Settings) -> Prediction {
   is_announced = blob.id is not none
   stickiness = if is_announced and blob.detection is not none { settings.stickiness } else { 0.0 }
-  Prediction { position: blob.motion.prediction(1), is_announced, stickiness }
+  Prediction { position: blob.motion.prediction(now.elapsed), is_announced, stickiness }
 }
 
 // Gives each blob the point that was picked for it, or else lets it coast.
@@ -81,15 +82,15 @@ fn advance(edit blobs: [Blob], picks: [Size?], input: Input) {
     if pick is some(index) {
       pairing.is_in_reach(
         index,
-        blobs[at].motion.prediction(1),
+        blobs[at].motion.prediction(input.now.elapsed),
         input.points,
         input.settings.max_distance,
       )
     }
   }
 
-  proved require every blob in blobs { blob.has_hits_before(input.frame) }
-  claim every blob in blobs { blob.has_hits_before(input.frame + 1) }
+  proved require every blob in blobs { blob.has_hits_before(input.now.frame) }
+  claim every blob in blobs { blob.has_hits_before(input.now.frame + 1) }
   claim every at, blob in blobs { continues(blob, (old blobs)[at], input) }
   claim every at, blob in blobs {
     blob.id == (old blobs)[at].id and blob.detection == picks[at]
@@ -97,9 +98,9 @@ fn advance(edit blobs: [Blob], picks: [Size?], input: Input) {
 
   for at, edit blob in blobs {
     if picks[at] is some(index) {
-      blob.hit(input.frame, index, input.points[index], input.settings)
+      blob.hit(input.now, index, input.points[index], input.settings)
     } else {
-      blob.miss()
+      blob.miss(input.now)
     }
   }
 }
@@ -130,7 +131,7 @@ fn start(edit blobs: List<Blob>, picks: [Size?], input: Input) {
     invariant every at in count..blobs.size { blobs[at].detection is some(taken) and taken < index }
 
     if not is_taken[index] {
-      blobs.push(Blob.new(input.frame, index, point, input.settings))
+      blobs.push(Blob.new(input.now, index, point, input.settings))
     }
   }
 }
@@ -203,7 +204,7 @@ pub spec fn is_paired_cheapest(moved: [Blob], before: [Blob], input: Input) -> B
   moved.size >= before.size
     and pairing.is_cheapest(
       moved[..before.size].map(blob => blob.detection),
-      expected(before, input.settings),
+      expected(before, input.now, input.settings),
       input.points,
       input.settings.max_distance,
     )
@@ -211,9 +212,9 @@ pub spec fn is_paired_cheapest(moved: [Blob], before: [Blob], input: Input) -> B
 
 // Each blob is expected to keep its velocity, and counts as announced even while it's hidden. It's
 // only sticky if it's announced and took a point in the previous frame.
-spec fn expected(blobs: [Blob], settings: Settings) -> [Prediction] {
+spec fn expected(blobs: [Blob], now: Tick, settings: Settings) -> [Prediction] {
   blobs.map(blob => Prediction {
-    position: blob.motion.position + blob.motion.velocity,
+    position: blob.heading_for(now),
     is_announced: blob.id is not none,
     stickiness: if blob.id is none or blob.detection is none { 0.0 } else { settings.stickiness },
   })
@@ -247,11 +248,11 @@ spec fn earned_ids(blobs: [Blob], settings: Settings) -> Int {
 }
 
 pub spec fn continues(blob: Blob, before: Blob, input: Input) -> Bool {
-  blob.continues(before, input.frame, input.points, input.settings)
+  blob.continues(before, input.now, input.points, input.settings)
 }
 
 pub spec fn is_newborn(blob: Blob, input: Input) -> Bool {
-  blob.is_newborn(input.frame, input.points, input.settings)
+  blob.is_newborn(input.now, input.points, input.settings)
 }
 
 // A blob keeps the identifier that it had. If it had none, it gets a new one just if it was

@@ -3,7 +3,7 @@
 import ./motion { Smoothing }
 import ./point { Limit, Point }
 
-// Distances are in the points' own units, and times are in frames.
+// Distances are in the points' own units, and times are in the frames' own.
 pub data Settings {
   // The farthest that a detection can be from a track's predicted position and still join it.
   max_distance: F64,
@@ -18,7 +18,8 @@ pub data Settings {
   // From 0, which follows the detections exactly, to 1, which fits one straight line to them all.
   smoothing: F64 = 0.5,
 
-  // How a track is assumed to move until its second detection, such as at the speed of a belt.
+  // How far a track is assumed to move per unit of time until its second detection, such as at the
+  // speed of a belt.
   initial_velocity: Point = Point { x: 0.0, y: 0.0 },
 
   // A hidden track only wins a point from an announced one that was just seen if its squared

@@ -3,37 +3,39 @@
 // The plain one is written from README.md and NOTES.md, and shares no code with the package. It
 // keeps every detection, fits each line from scratch and tries every pairing.
 
-import blobs { Frame, History, Point, Settings, Summary, Track, Tracker }
+import blobs { BadPoint, BadTime, Frame, History, Point, Settings, Summary, Track, Tracker }
 import random
 
 // `smoothed` is where the track was taken to be, just after this detection.
-data Hit { frame: Size, index: Size, point: Point, smoothed: Point }
+data Hit { frame: Size, time: Int, index: Size, point: Point, smoothed: Point }
 
 data PlainTrack { id: Int? = none, hits: List<Hit> = [] }
 
+// `time` is the latest frame's.
 data PlainTracker {
   settings: Settings,
   tracks: List<PlainTrack> = [],
   frame: Size = 0,
+  time: Int = -1,
   last_id: Int = 0,
 }
 
 fn PlainTrack.last_hit(self) -> Hit { @hits[@hits.size - 1] }
 
-// The position at `frame` and the velocity of the line that best fits the detections. Each one
+// The position at `time` and the velocity of the line that best fits the detections. Each one
 // weighs `smoothing` times as much as the next.
-fn PlainTrack.line(self, frame: Int, settings: Settings) -> (Point, Point) {
+fn PlainTrack.line(self, time: Int, settings: Settings) -> (Point, Point) {
   last = @last_hit()
   if @hits.size == 1 {
     velocity = settings.initial_velocity
-    return (last.point + velocity * F64(frame - last.frame), velocity)
+    return (last.point + velocity * F64(time - last.time), velocity)
   }
 
   var sum = 0.0, sum_t = 0.0, sum_tt = 0.0, sum_p = Point.zero(), sum_tp = Point.zero()
   for age, hit in @hits.reversed() {
     // With no smoothing, the line goes through the last two.
     weight = if settings.smoothing == 0.0 and age == 1 { 1.0 } else { settings.smoothing.powi(age) }
-    t = F64(hit.frame - frame)
+    t = F64(hit.time - time)
     sum += weight
     sum_t += weight * t
     sum_tt += weight * t * t
@@ -54,6 +56,8 @@ fn PlainTrack.summary(self) -> Summary? {
   history = History {
     first_frame: @hits[0].frame,
     last_frame: @last_hit().frame,
+    first_time: @hits[0].time,
+    last_time: @last_hit().time,
     hits: @hits.size,
     first_position: @hits[0].smoothed,
     last_position: @last_hit().smoothed,
@@ -67,7 +71,7 @@ fn PlainTrack.summary(self) -> Summary? {
 fn PlainTracker.cheapest(self, points: [Point], picks: [Size?]) -> (List<Size?>, F64) {
   track = @tracks.get(picks.size) else return (copy picks, 0.0)
   squared_limit = @settings.max_distance * @settings.max_distance
-  predicted = track.line(@frame, @settings).0
+  predicted = track.line(@time, @settings).0
 
   var best = @cheapest(points, picks + [none])
   best.1 += if track.id is none { squared_limit } else { 2.0 * squared_limit }
@@ -95,16 +99,24 @@ fn PlainTracker.add_hits(edit self, points: [Point]) {
 
   for at, edit track in @tracks {
     index = picks[at] else continue
-    track.hits.push(Hit { frame: @frame, index, point: points[index], smoothed: Point.zero() })
-    smoothed = track.line(@frame, @settings).0
+    track.hits.push(Hit {
+      frame: @frame,
+      time: @time,
+      index,
+      point: points[index],
+      smoothed: Point.zero(),
+    })
+
+    smoothed = track.line(@time, @settings).0
     track.hits[track.hits.size - 1].smoothed = smoothed
   }
 }
 
-fn PlainTracker.update(edit self, points: [Point]) -> Frame {
+fn PlainTracker.update(edit self, time: Int?, points: [Point]) -> Frame {
+  @time = time else (@time + 1)
   @add_hits(points)
 
-  var report = Frame { number: @frame, tracks: [], ended: [] }
+  var report = Frame { number: @frame, time: @time, tracks: [], ended: [] }
   var tracks = replace(edit @tracks, [])
   for edit track in tracks {
     hidden_frames = @frame - track.last_hit().frame
@@ -127,7 +139,7 @@ fn PlainTracker.update(edit self, points: [Point]) -> Frame {
     @tracks.push(track)
     id = track.id else continue
     detection = if hidden_frames == 0 { some(track.last_hit().index) } else { none }
-    (position, velocity) = track.line(@frame, @settings)
+    (position, velocity) = track.line(@time, @settings)
     report.tracks.push(Track { id, is_new, detection, hidden_frames, position, velocity })
   }
 
@@ -183,24 +195,47 @@ fn random_settings(edit rng: random.Rng, share: F64) -> Settings {
   }
 }
 
+// Either end of the range, with room for a whole run.
+fn random_start(edit rng: random.Rng) -> Int {
+  [0, 3_999_999_999_999_999_000][rng.below(2)] + rng.below(100)
+}
+
 // The points are crowded, so tracks of every kind compete for them. They're at random places, so
-// no two pairings tie, and there's only one right answer.
-test "it reports just what the plain tracker does" (seed: Int) {
-  var rng = random.new(seed)
-  settings = random_settings(edit rng, each(0.0, 0.4, 1.0))
-  var tracker = Tracker.new(settings), plain = PlainTracker { settings }
+// no two pairings tie, and there's only one right answer. A frame is given a time with the chance
+// `timed`.
+fn compare_runs(edit rng: random.Rng, settings: Settings, timed: F64) {
+  var tracker = Tracker.new(settings), plain = PlainTracker { settings }, may_restart = true
   for _ in 0..40 {
     points = List.filled_by(rng.below(4), _ => random_point(edit rng, 3.0))
-    if rng.chance(0.05) { expect_same_summaries(tracker.finish(), plain.finish()) }
     if rng.chance(0.05) {
-      expect tracker.update(points + [Point { x: 0.0, y: F64.nan() }]) fails
+      expect_same_summaries(tracker.finish(), plain.finish())
+      may_restart = true
     }
 
-    (frame, plain_frame) = (tracker.update(points), plain.update(points))
-    expect frame.number == plain_frame.number
+    later = if may_restart { random_start(edit rng) } else { plain.time + 1 + rng.below(4) }
+    if rng.chance(0.05) {
+      spoiled = points + [Point { x: 0.0, y: F64.nan() }]
+      expect tracker.update(spoiled) fails
+      expect tracker.update_at(later + 9, spoiled) fails BadPoint { .. }
+      too_early = if may_restart { -1 } else { plain.time }
+      expect tracker.update_at(too_early, points) fails BadTime { .. }
+    }
+
+    time = if rng.chance(timed) { some(later) } else { none }
+    frame = if time is none { tracker.update(points) } else { tracker.update_at(later, points) }
+    plain_frame = plain.update(time, points)
+    may_restart = false
+
+    expect frame.number == plain_frame.number and frame.time == plain_frame.time
     expect_same_tracks(frame.tracks, plain_frame.tracks)
     expect_same_summaries(frame.ended, plain_frame.ended)
   }
 
   expect_same_summaries(tracker.finish(), plain.finish())
+}
+
+test "it reports just what the plain tracker does" (seed: Int) {
+  var rng = random.new(seed)
+  settings = random_settings(edit rng, each(0.0, 0.4, 1.0))
+  compare_runs(edit rng, settings, each(0.0, 0.7))
 }

@@ -76,6 +76,8 @@ fn history_of(hits: [(Int, Point)]) -> blobs.History {
   blobs.History {
     first_frame,
     last_frame,
+    first_time: first_frame,
+    last_time: last_frame,
     hits: hits.size,
     first_position,
     last_position,
