@@ -9,7 +9,8 @@ pub module
 import ./src/blob { Blob }
 import ./src/history
 import ./src/lifecycle {
-  Input, are_announced, has_distinct_ids, has_id, is_moved_on, is_paired_cheapest, leaving, staying,
+  Input, are_announced, has_distinct_ids, has_id, is_moved_on, is_paired_cheapest, leaving, overdue,
+  recent, staying,
 }
 import ./src/point
 import ./src/settings
@@ -162,13 +163,17 @@ fn Tracker.take_frame(edit self, time: Time, points: [Point]) -> Frame {
   now = Tick { frame: @frame_count, time, elapsed: time - (@last_time else time) }
   first_new_id = @next_id
   input = Input { now, points, settings: @settings }
-  ended = lifecycle.step(edit @blobs, edit @next_id, input).filter_map(summary_of)
+  expired = lifecycle.expire(edit @blobs, time, @settings)
+  gone = lifecycle.step(edit @blobs, edit @next_id, input)
   @frame_count += 1
   @last_time = time
   @is_running = true
 
   tracks = @blobs.filter_map(blob => track_of(blob, first_new_id))
-  Frame { number: now.frame, time, tracks, ended }
+
+  // The oldest still comes first. A track that runs out of frames has gone unseen the longest, so
+  // if any track has expired, it has too.
+  Frame { number: now.frame, time, tracks, ended: (expired + gone).filter_map(summary_of) }
 }
 
 // Ends every track, as at the end of a recording, and returns the summaries of those that were
@@ -231,7 +236,8 @@ spec fn reuses_no_id(frame: Frame, was: Tracker, next: Tracker) -> Bool {
   }
 }
 
-// Each track keeps to the distance limit, and was only announced after enough recent hits.
+// Each track keeps to the limits of distance and time, and was only announced after enough recent
+// hits.
 spec fn keeps_to_settings(frame: Frame, was: Tracker, points: [Point]) -> Bool {
   every track in frame.tracks {
     starts_here(track, points, was.settings) or any before in was.blobs {
@@ -256,18 +262,21 @@ spec fn ends_just_when_due(frame: Frame, was: Tracker, next: Tracker) -> Bool {
     and has_no_repeats(frame.ended)
     and every summary in frame.ended {
       not next.has(summary.id) and any before in was.blobs {
-        before.id == summary.id and before.hidden_frames >= max_hidden
+        before.id == summary.id
+          and (before.hidden_frames >= max_hidden or not before.is_recent(frame.time, was.settings))
       }
     }
 }
 
-// Every blob, tentative or not, is moved on by the cheapest pairing, and then dropped or announced
-// as soon as that's due.
+// The blobs that have gone unseen for too long end first, as they were. Every other one, tentative
+// or not, is moved on by the cheapest pairing, and then dropped or announced as soon as that's due.
 spec fn moves_every_blob(frame: Frame, was: Tracker, next: Tracker, points: [Point]) -> Bool {
   given = Input { now: tick_of(frame, was), points, settings: was.settings }
+  expired = overdue(was.blobs, frame.time, was.settings)
+  rest = recent(was.blobs, frame.time, was.settings)
   any moved: List<Blob> {
-    is_moved_on(moved, was.blobs, given)
-      and is_paired_cheapest(moved, was.blobs, given)
+    is_moved_on(moved, rest, given)
+      and is_paired_cheapest(moved, rest, given)
       and are_announced(
         next.blobs,
         staying(moved, was.settings),
@@ -275,7 +284,7 @@ spec fn moves_every_blob(frame: Frame, was: Tracker, next: Tracker, points: [Poi
         next.next_id,
         was.settings,
       )
-      and are_summaries_of(frame.ended, leaving(moved, was.settings))
+      and are_summaries_of(frame.ended, expired + leaving(moved, was.settings))
   }
 }
 
@@ -343,8 +352,9 @@ spec fn starts_here(track: Track, points: [Point], settings: Settings) -> Bool {
     and identical(track.position, points[index])
 }
 
-// The track carries on from `before`, and any point that it took is within the limit of where that
-// was heading. If it's new, this hit and the earlier ones in the window add up to enough.
+// The track carries on from `before`, which was seen recently enough, and any point that it took is
+// within the limit of where that was heading. If it's new, this hit and the earlier ones in the
+// window add up to enough.
 spec fn follows(
   track: Track,
   before: Blob,
@@ -356,6 +366,7 @@ spec fn follows(
   (if track.detection is some(index) {
     index < points.size and point.is_within(predicted, points[index], settings.max_distance)
   })
+    and before.is_recent(now.time, settings)
     and if track.is_new {
       before.id is none
         and track.detection is not none

@@ -4,7 +4,7 @@ import ./history { History }
 import ./motion { Motion }
 import ./point { Point, is_within }
 import ./settings { Settings }
-import ./tick { Tick }
+import ./tick { Tick, Time }
 
 // A tracker numbers its tracks from 1, in the order that it announces them.
 pub type Id = Int where it >= 1
@@ -63,6 +63,9 @@ pub fn Blob.is_gone(self, settings: Settings) -> Bool {
   @hidden_frames > settings.max_hidden_frames
     or (@id is none and @hidden_frames > settings.recent_frames - settings.min_hits)
 }
+
+// How long it has gone without a detection, as of `time`.
+pub fn Blob.unseen_for(self, time: Time) -> Int { time - @history.last_time }
 
 // It's tentative, has just been detected, and has enough recent hits.
 pub spec fn Blob.has_earned_id(self, settings: Settings) -> Bool {
@@ -130,6 +133,11 @@ pub spec fn Blob.is_newborn(self, now: Tick, points: [Point], settings: Settings
 pub spec fn Blob.may_stay(self, settings: Settings) -> Bool {
   @hidden_frames <= settings.max_hidden_frames
     and if @id is none { @hidden_frames + settings.min_hits <= settings.recent_frames }
+}
+
+// Its last detection isn't more than `max_hidden_time` before `time`.
+pub spec fn Blob.is_recent(self, time: Time, settings: Settings) -> Bool {
+  if settings.max_hidden_time is some(most) { time <= @history.last_time + most }
 }
 
 // Its hits are in order, with none repeated, and are all earlier than `frame`.

@@ -4,10 +4,21 @@ import ./blob { Blob, Id }
 import ./pairing { Prediction }
 import ./point { Point, are_finite }
 import ./settings { Settings }
-import ./tick { Tick }
+import ./tick { Tick, Time }
 
 // When a frame is, its detections, and the settings to treat them by.
 pub data Input { now: Tick, points: [Point], settings: Settings }
+
+// Removes the blobs that have gone unseen for too long by `time`, and returns them.
+pub fn expire(edit blobs: List<Blob>, time: Time, settings: Settings) -> List<Blob> {
+  claim identical(blobs, recent(old blobs, time, settings))
+  claim identical(result, overdue(old blobs, time, settings))
+
+  most = settings.max_hidden_time else return []
+  expired = blobs.filter(blob => blob.unseen_for(time) > most)
+  blobs.retain(blob => blob.unseen_for(time) <= most)
+  expired
+}
 
 // Moves the blobs on by a frame, and returns those that are gone.
 pub fn step(edit blobs: List<Blob>, edit next_id: Id, input: Input) -> List<Blob> {
@@ -218,6 +229,14 @@ spec fn expected(blobs: [Blob], now: Tick, settings: Settings) -> [Prediction] {
     is_announced: blob.id is not none,
     stickiness: if blob.id is none or blob.detection is none { 0.0 } else { settings.stickiness },
   })
+}
+
+pub spec fn recent(blobs: [Blob], time: Time, settings: Settings) -> [Blob] {
+  blobs.filter(blob => blob.is_recent(time, settings))
+}
+
+pub spec fn overdue(blobs: [Blob], time: Time, settings: Settings) -> [Blob] {
+  blobs.filter(blob => not blob.is_recent(time, settings))
 }
 
 pub spec fn staying(blobs: [Blob], settings: Settings) -> [Blob] {

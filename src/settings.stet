@@ -25,6 +25,9 @@ pub data Settings {
   // A hidden track only wins a point from an announced one that was just seen if its squared
   // distance is less by this much squared. That keeps a merged blob under one identifier.
   stickiness: F64 = 0.0,
+
+  // How long a track can go without a detection. It ends in the first frame that's later than that.
+  max_hidden_time: Int? = none,
 }
 
 // Names the setting that's out of range.
@@ -36,6 +39,7 @@ pub table BadSetting | rule: Str {
   smoothing          | "from 0 to 1"
   initial_velocity   | "from -1e100 to 1e100 on each axis"
   stickiness         | "from 0 to max_distance"
+  max_hidden_time    | "at least 1"
 }
 
 pub BadSetting is Shown {
@@ -56,6 +60,7 @@ pub fn Settings.problem(self) -> BadSetting? {
   }
 
   if not (0.0 <= @stickiness <= @max_distance) { return :stickiness }
+  if @max_hidden_time is some(time) and time < 1 { return :max_hidden_time }
   none
 }
 
@@ -68,4 +73,5 @@ pub spec fn Settings.is_in_range(self) -> Bool {
     and -1e100 <= @initial_velocity.x <= 1e100
     and -1e100 <= @initial_velocity.y <= 1e100
     and 0.0 <= @stickiness <= @max_distance
+    and (if @max_hidden_time is some(time) { time >= 1 })
 }

@@ -9,6 +9,7 @@ test "the defaults are those in the README" {
     smoothing: 0.5,
     initial_velocity: Point.zero(),
     stickiness: 0.0,
+    max_hidden_time: none,
   }
 }
 
@@ -45,7 +46,7 @@ test "stickiness can be from 0 to the limit, and is named otherwise" {
   expect Settings { ..usual, stickiness }.problem() == :stickiness
 }
 
-test "stickiness is only named if every other setting is in range" {
+test "stickiness is only named if every earlier setting is in range" {
   expect Settings { max_distance: 0.0, stickiness: 3.0 }.problem() == :max_distance
   bad = Settings { ..usual, stickiness: -1.0 }
   expect Settings { ..bad, min_hits: 0 }.problem() == :min_hits
@@ -54,6 +55,13 @@ test "stickiness is only named if every other setting is in range" {
   expect Settings { ..bad, smoothing: 2.0 }.problem() == :smoothing
   initial_velocity = Point { x: 1e101, y: 0.0 }
   expect Settings { ..bad, initial_velocity }.problem() == :initial_velocity
+}
+
+test "max_hidden_time has to be at least 1, and is named after the older settings" {
+  expect Settings { ..usual, max_hidden_time: each(1, Int.max_value()) }.problem() is none
+  bad = Settings { ..usual, max_hidden_time: each(0, -1, Int.min_value()) }
+  expect bad.problem() == :max_hidden_time
+  expect Settings { ..bad, stickiness: 11.0 }.problem() == :stickiness
 }
 
 expect "{BadSetting.stickiness}" == "stickiness has to be from 0 to max_distance"

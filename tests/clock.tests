@@ -120,5 +120,59 @@ test "a track that took a point in the previous frame is sticky, however long ag
   expect pairs(frame) == [(1, 0), (2, none)]
 }
 
+const brief = Settings { ..eager, max_hidden_time: 50 }
+
+fn ended_ids(frame: Frame) -> List<Int> { frame.ended.map(summary => Int(summary.id)) }
+
+test "a track lasts for exactly max_hidden_time after its last detection" {
+  start = each(0, latest - 51)
+  on_time = last_frame(brief, [(start, [0.0]), (start + 50, [0.0])])
+  expect pairs(on_time) == [(1, 0)] and on_time.ended.is_empty()
+
+  between: List<(Int, List<F64>)> = each([], [(start + 30, [])])
+  late = last_frame(brief, [(start, [0.0])] + between + [(start + 51, [0.0])])
+  expect ended_ids(late) == [1] and pairs(late) == [(2, 0)] and late.tracks[0].is_new
+}
+
+test "a tentative track ends by time too, with no summary" {
+  var tracker = Tracker.new(Settings { ..brief, min_hits: 2 })
+  for time in [0, 51] {
+    frame = tracker.update_at(time, on_line([0.0]))
+    expect frame.tracks.is_empty() and frame.ended.is_empty()
+  }
+
+  expect pairs(tracker.update_at(52, on_line([0.0]))) == [(1, 0)]
+  expect tracker.finish()[0].history.first_time == 51
+}
+
+test "a track that ends by time doesn't compete for a point" {
+  frames: List<(Int, List<F64>)> = [(0, [0.0, 6.0]), (40, [6.0]), (60, [1.0])]
+  frame = last_frame(brief, frames)
+  expect ended_ids(frame) == [1] and frame.ended[0].history.last_time == 0
+  expect pairs(frame) == [(2, 0)]
+  expect pairs(last_frame(eager, frames)) == [(1, 0), (2, none)]
+}
+
+test "max_hidden_frames still applies, and a track that's over both limits ends once" {
+  settings = Settings { ..brief, max_hidden_frames: 1 }
+  frames = play(settings, [(0, [0.0]), (1, []), (each(2, 51), []), (99, [])])
+  expect frames.map(ended_ids) == [[], [], [1], []]
+}
+
+test "no gap is longer than the largest max_hidden_time" {
+  settings = Settings { ..eager, max_hidden_time: Int.max_value() }
+  expect pairs(last_frame(settings, [(1, [0.0]), (latest, [0.0])])) == [(1, 0)]
+}
+
+test "taps on two nearby keys of a panel that's silent while idle are separate tracks" {
+  taps = List<(Int, List<F64>)>.filled_by(300, at => {
+    tap = at / 3
+    (1000 * tap + 8 * (at % 3), [6.0 * F64(tap % 2)])
+  })
+
+  frames = play(Settings { ..brief, min_hits: 3 }, taps)
+  for tap in 0..100 { expect pairs(frames[3 * tap + 2]) == [(tap + 1, 0)] }
+}
+
 expect "{BadTime { time: 4 }}"
   == "time 4 has to be from 0 to 4e18, and later than the previous frame's"

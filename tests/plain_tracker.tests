@@ -70,6 +70,8 @@ fn PlainTrack.summary(self) -> Summary? {
 // Returns the cheapest way to carry on from `picks`, and what the added picks cost.
 fn PlainTracker.cheapest(self, points: [Point], picks: [Size?]) -> (List<Size?>, F64) {
   track = @tracks.get(picks.size) else return (copy picks, 0.0)
+  if @is_overdue(track) { return @cheapest(points, picks + [none]) }
+
   squared_limit = @settings.max_distance * @settings.max_distance
   predicted = track.line(@time, @settings).0
 
@@ -87,6 +89,10 @@ fn PlainTracker.cheapest(self, points: [Point], picks: [Size?]) -> (List<Size?>,
   }
 
   best
+}
+
+fn PlainTracker.is_overdue(self, track: PlainTrack) -> Bool {
+  @settings.max_hidden_time is some(most) and @time - track.last_hit().time > most
 }
 
 fn PlainTracker.add_hits(edit self, points: [Point]) {
@@ -120,7 +126,7 @@ fn PlainTracker.update(edit self, time: Int?, points: [Point]) -> Frame {
   var tracks = replace(edit @tracks, [])
   for edit track in tracks {
     hidden_frames = @frame - track.last_hit().frame
-    if hidden_frames > @settings.max_hidden_frames {
+    if hidden_frames > @settings.max_hidden_frames or @is_overdue(track) {
       if track.summary() is some(summary) { report.ended.push(summary) }
       continue
     }
@@ -237,5 +243,11 @@ fn compare_runs(edit rng: random.Rng, settings: Settings, timed: F64) {
 test "it reports just what the plain tracker does" (seed: Int) {
   var rng = random.new(seed)
   settings = random_settings(edit rng, each(0.0, 0.4, 1.0))
+  compare_runs(edit rng, settings, each(0.0, 0.7))
+}
+
+test "it still does when tracks end by time" (seed: Int) {
+  var rng = random.new(seed), settings = random_settings(edit rng, each(0.0, 0.4, 1.0))
+  settings.max_hidden_time = 1 + rng.below(8)
   compare_runs(edit rng, settings, each(0.0, 0.7))
 }
