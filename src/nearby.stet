@@ -1,6 +1,6 @@
-// Finds the points that are within a fixed distance of a place, without measuring to all of them.
+// Finds the points that are within a given distance of a place, without measuring to all of them.
 //
-// The points are cut into upright strips, each at most that distance wide and sorted by y. Unlike a
+// The points are cut into upright strips, each at most a given width and sorted by y. Unlike a
 // grid, that needs no arithmetic that could overflow for points that are far apart.
 
 part nearby_proofs
@@ -17,18 +17,14 @@ data Strip { left: F64, right: F64, start: Size, end: Size }
 // A point that was found, and its squared distance.
 pub data Neighbor { index: Size, squared: F64 }
 
-pub type Nearby {
-  pub readonly points: [Point],
-  pub readonly limit: Limit,
-  entries: List<Entry>,
-  strips: List<Strip>,
-}
+pub type Nearby { pub readonly points: [Point], entries: List<Entry>, strips: List<Strip> }
   claim lists_each_point(@entries, @points)
   claim are_strips_of(@strips, @entries, @entries.size)
 
-pub fn Nearby.new(points: [Point], limit: Limit) -> Nearby {
+// Any width gives the same points, but a search is quickest if its limit is about that wide.
+pub fn Nearby.new(points: [Point], width: Limit) -> Nearby {
   proved require are_finite(points)
-  claim identical(result.points, points) and identical(result.limit, limit)
+  claim identical(result.points, points)
 
   var entries = List.filled_by(points.size, index => Entry { point: points[index], index })
   entries.sort_by(entry => entry.point.x)
@@ -49,13 +45,13 @@ pub fn Nearby.new(points: [Point], limit: Limit) -> Nearby {
 
     left = entries[start].point.x
     var end = start + 1
-    while end < entries.size and not is_far_below(left, entries[end].point.x, limit) { end += 1 }
+    while end < entries.size and not is_far_below(left, entries[end].point.x, width) { end += 1 }
     strips.push(Strip { left, right: entries[end - 1].point.x, start, end })
     sort_strip(edit entries, start, end)
     start = end
   }
 
-  Nearby { points, limit, entries, strips }
+  Nearby { points, entries, strips }
 }
 
 // Sorts one strip by y, and keeps the same entries in it.
@@ -82,65 +78,71 @@ fn sort_strip(edit entries: [Entry], start: Size, end: Size) {
 }
 
 // Replaces the contents of `found` with the points that are within the limit of `center`.
-pub fn Nearby.find_near(self, center: Point, edit found: List<Neighbor>) {
-  claim every neighbor in found { is_neighbor(neighbor, center, @points, @limit) }
+pub fn Nearby.find_near(self, center: Point, limit: Limit, edit found: List<Neighbor>) {
+  claim every neighbor in found { is_neighbor(neighbor, center, @points, limit) }
   claim every index, point in @points {
-    if is_within(center, point, @limit) { has_index(found, index) }
+    if is_within(center, point, limit) { has_index(found, index) }
   }
 
   found.clear()
-  first = @strips.partition_point(strip => is_far_below(strip.right, center.x, @limit))
-  proof left_strips_are_out_of_reach(self, center, first)
+  first = @strips.partition_point(strip => is_far_below(strip.right, center.x, limit))
+  proof left_strips_are_out_of_reach(self, center, limit, first)
   for at in first..@strips.size {
-    invariant every neighbor in found { is_neighbor(neighbor, center, @points, @limit) }
+    invariant every neighbor in found { is_neighbor(neighbor, center, @points, limit) }
     invariant every i in 0..at {
-      has_all_near(found, @strips[i].entries_in(@entries), center, @limit)
+      has_all_near(found, @strips[i].entries_in(@entries), center, limit)
     }
 
     strip = @strips[at]
-    if is_far_above(strip.left, center.x, @limit) {
-      proof right_strips_are_out_of_reach(self, center, at)
+    if is_far_above(strip.left, center.x, limit) {
+      proof right_strips_are_out_of_reach(self, center, limit, at)
       break
     }
 
-    @search_strip(strip, center, edit found)
+    @search_strip(strip, center, limit, edit found)
   }
 }
 
 // Adds the strip's points that are within the limit to `found`.
-fn Nearby.search_strip(self, strip: Strip, center: Point, edit found: List<Neighbor>) {
+fn Nearby.search_strip(
+  self,
+  strip: Strip,
+  center: Point,
+  limit: Limit,
+  edit found: List<Neighbor>,
+) {
   proved require strip.describes(@entries)
-  proved require every neighbor in found { is_neighbor(neighbor, center, @points, @limit) }
-  claim every neighbor in found { is_neighbor(neighbor, center, @points, @limit) }
+  proved require every neighbor in found { is_neighbor(neighbor, center, @points, limit) }
+  claim every neighbor in found { is_neighbor(neighbor, center, @points, limit) }
   claim every index: Size {
     if has_index(old found, index) { has_index(found, index) }
   }
 
-  claim has_all_near(found, strip.entries_in(@entries), center, @limit)
+  claim has_all_near(found, strip.entries_in(@entries), center, limit)
 
   entries = @entries[strip.start..strip.end]
-  first = entries.partition_point(entry => is_far_below(entry.point.y, center.y, @limit))
-  prove every i in 0..first { not is_within(center, entries[i].point, @limit) } by {
-    lower_is_far_too(entries[i].point.y, entries[first - 1].point.y, center.y, @limit)
-    far_is_not_within(center, entries[i].point, @limit)
+  first = entries.partition_point(entry => is_far_below(entry.point.y, center.y, limit))
+  prove every i in 0..first { not is_within(center, entries[i].point, limit) } by {
+    lower_is_far_too(entries[i].point.y, entries[first - 1].point.y, center.y, limit)
+    far_is_not_within(center, entries[i].point, limit)
   }
 
   for at in first..entries.size {
-    invariant every neighbor in found { is_neighbor(neighbor, center, @points, @limit) }
-    invariant has_all_near(found, entries[..at], center, @limit)
+    invariant every neighbor in found { is_neighbor(neighbor, center, @points, limit) }
+    invariant has_all_near(found, entries[..at], center, limit)
 
     entry = entries[at]
-    if is_far_above(entry.point.y, center.y, @limit) {
-      prove every i in at..entries.size { not is_within(center, entries[i].point, @limit) } by {
-        higher_is_far_too(entries[i].point.y, entry.point.y, center.y, @limit)
-        far_is_not_within(center, entries[i].point, @limit)
+    if is_far_above(entry.point.y, center.y, limit) {
+      prove every i in at..entries.size { not is_within(center, entries[i].point, limit) } by {
+        higher_is_far_too(entries[i].point.y, entry.point.y, center.y, limit)
+        far_is_not_within(center, entries[i].point, limit)
       }
 
       break
     }
 
     squared = squared_distance(center, entry.point)
-    if squared <= @limit * @limit { found.push(Neighbor { index: entry.index, squared }) }
+    if squared <= limit * limit { found.push(Neighbor { index: entry.index, squared }) }
   }
 }
 

@@ -1,8 +1,8 @@
 import random
 
-fn found_near(points: [Point], center: Point, limit: Limit) -> List<Int> {
+fn found_near(points: [Point], center: Point, limit: Limit, width: Limit? = none) -> List<Int> {
   var found = List<Neighbor>()
-  Nearby.new(points, limit).find_near(center, edit found)
+  Nearby.new(points, width else limit).find_near(center, limit, edit found)
   found.map(neighbor => Int(neighbor.index)).sorted()
 }
 
@@ -38,7 +38,7 @@ test "points can be as far apart as floats allow" {
 }
 
 // Wider strips would give the same answers, but a search would measure to far more points.
-test "each strip is as wide as the limit allows, and no wider" {
+test "each strip is as wide as it may be, and no wider" {
   points = List.filled_by(10, at => Point { x: F64(9 - at), y: 0.0 })
   sides = Nearby.new(points, 3.0).strips.map(strip => (strip.left, strip.right))
   expect sides == [(0.0, 3.0), (4.0, 7.0), (8.0, 9.0)]
@@ -54,8 +54,9 @@ test "it finds the same points as measuring to all of them" {
   })
 
   limit = each(0.05, 0.3, 0.5, 40.0)
+  strip_width = each(limit, 1e-100, 0.2, 1e100)
   for point in points {
     center = point + Point { x: 0.0, y: 0.1 }
-    expect found_near(points, center, limit) == measured_near(points, center, limit)
+    expect found_near(points, center, limit, strip_width) == measured_near(points, center, limit)
   }
 }

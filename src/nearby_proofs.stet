@@ -49,37 +49,37 @@ spec fn is_out_of_reach(entries: [Entry], center: Point, limit: F64) -> Bool {
   every entry in entries { not is_within(center, entry.point, limit) }
 }
 
-proof fn left_strips_are_out_of_reach(nearby: Nearby, center: Point, count: Size) {
+proof fn left_strips_are_out_of_reach(nearby: Nearby, center: Point, limit: Limit, count: Size) {
   require count <= nearby.strips.size
-  require count == 0 or is_far_below(nearby.strips[count - 1].right, center.x, nearby.limit)
+  require count == 0 or is_far_below(nearby.strips[count - 1].right, center.x, limit)
   claim every at in 0..count {
-    is_out_of_reach(nearby.strips[at].entries_in(nearby.entries), center, nearby.limit)
+    is_out_of_reach(nearby.strips[at].entries_in(nearby.entries), center, limit)
   }
 
   prove every at in 0..count {
     every entry in nearby.strips[at].entries_in(nearby.entries) {
-      not is_within(center, entry.point, nearby.limit)
+      not is_within(center, entry.point, limit)
     }
   } by {
-    lower_is_far_too(entry.point.x, nearby.strips[count - 1].right, center.x, nearby.limit)
-    far_is_not_within(center, entry.point, nearby.limit)
+    lower_is_far_too(entry.point.x, nearby.strips[count - 1].right, center.x, limit)
+    far_is_not_within(center, entry.point, limit)
   }
 }
 
-proof fn right_strips_are_out_of_reach(nearby: Nearby, center: Point, first: Size) {
+proof fn right_strips_are_out_of_reach(nearby: Nearby, center: Point, limit: Limit, first: Size) {
   require first < nearby.strips.size
-  require is_far_above(nearby.strips[first].left, center.x, nearby.limit)
+  require is_far_above(nearby.strips[first].left, center.x, limit)
   claim every at in first..nearby.strips.size {
-    is_out_of_reach(nearby.strips[at].entries_in(nearby.entries), center, nearby.limit)
+    is_out_of_reach(nearby.strips[at].entries_in(nearby.entries), center, limit)
   }
 
   prove every at in first..nearby.strips.size {
     every entry in nearby.strips[at].entries_in(nearby.entries) {
-      not is_within(center, entry.point, nearby.limit)
+      not is_within(center, entry.point, limit)
     }
   } by {
-    higher_is_far_too(entry.point.x, nearby.strips[first].left, center.x, nearby.limit)
-    far_is_not_within(center, entry.point, nearby.limit)
+    higher_is_far_too(entry.point.x, nearby.strips[first].left, center.x, limit)
+    far_is_not_within(center, entry.point, limit)
   }
 }
 

@@ -69,7 +69,7 @@ fn rows_for(predictions: [Prediction], points: [Point], limit: Limit, unit: F64)
     invariant rows.size == at
     invariant every i, row in rows { is_row_for(row, predictions[i], points, limit, unit) }
 
-    nearby.find_near(predicted.position, edit found)
+    nearby.find_near(predicted.position, limit, edit found)
     offers = found.map(each => Offer { column: each.index, cost: to_cost(each.squared / unit) })
     rows.push(Row { offers, skip_cost: miss_cost(predicted, unit) })
   }
