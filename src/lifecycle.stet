@@ -93,7 +93,7 @@ fn advance(edit blobs: [Blob], picks: [Size?], input: Input) {
     if pick is some(index) {
       pairing.is_in_reach(
         index,
-        blobs[at].motion.prediction(input.now.elapsed),
+        prediction_of(blobs[at], input.now, input.settings),
         input.points,
         input.settings.max_distance,
       )

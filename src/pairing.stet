@@ -5,8 +5,11 @@ part close_pairs, pairing_proofs
 import ./assignment { Cost, Offer, Row }
 import ./bounds
 import ./float_order { products_keep_order }
-import ./nearby { Nearby, Neighbor }
-import ./point { Limit, Point, are_finite, is_within, squared_distance, squared_gap }
+import ./nearby { Nearby, Neighbor, has_index }
+import ./point {
+  Limit, Point, are_finite, is_within, is_within_own, is_within_tiny, least_limit, squared_distance,
+  squared_gap,
+}
 
 // The solver's costs are whole numbers, and this is the cost of a pairing at the distance limit.
 const full_cost = 1 << 56
@@ -16,7 +19,13 @@ const announced_miss_cost = 2 * (full_cost + 1)
 
 // Where a track is expected in this frame. If it's announced and gets no point, that costs
 // `stickiness` squared extra. The tracks of a frame that have any stickiness all have the same.
-pub data Prediction { position: Point, is_announced: Bool, stickiness: F64 = 0.0 }
+// `own_limit` can make its reach shorter than the frame's limit, but doesn't change any cost.
+pub data Prediction {
+  position: Point,
+  is_announced: Bool,
+  stickiness: F64 = 0.0,
+  own_limit: F64 = F64.infinity(),
+}
 
 // Returns the index in `points` that each prediction is paired with, if any, at the lowest total
 // cost. A pairing costs its squared distance.
@@ -57,24 +66,51 @@ pub fn pair(predictions: [Prediction], points: [Point], limit: Limit) -> List<Si
   picks
 }
 
-// Offers each prediction the points that are within the limit.
+// Offers each prediction the points that are within both the frame's limit and its own.
 fn rows_for(predictions: [Prediction], points: [Point], limit: Limit, unit: F64) -> List<Row> {
   proved require are_finite(points)
   claim are_rows_for(result, predictions, points, limit, unit)
 
-  nearby = Nearby.new(points, limit)
+  var narrowest = limit
+  for predicted in predictions { narrowest = search_limit(predicted, narrowest) }
+
+  nearby = Nearby.new(points, narrowest)
   var rows = List<Row>(), found = List<Neighbor>()
   rows.reserve(predictions.size)
   for at, predicted in predictions {
     invariant rows.size == at
     invariant every i, row in rows { is_row_for(row, predictions[i], points, limit, unit) }
 
-    nearby.find_near(predicted.position, limit, edit found)
+    find_in_reach(nearby, predicted, limit, edit found)
     offers = found.map(each => Offer { column: each.index, cost: to_cost(each.squared / unit) })
     rows.push(Row { offers, skip_cost: miss_cost(predicted, unit) })
   }
 
   rows
+}
+
+// Replaces the contents of `found` with the points that a prediction may take.
+fn find_in_reach(nearby: Nearby, predicted: Prediction, limit: Limit, edit found: List<Neighbor>) {
+  claim every each in found {
+    is_in_reach(each.index, predicted, nearby.points, limit)
+      and identical(each.squared, squared_gap(predicted.position, nearby.points[each.index]))
+  }
+
+  claim every index in 0..nearby.points.size {
+    if is_in_reach(index, predicted, nearby.points, limit) { has_index(found, index) }
+  }
+
+  nearby.find_near(predicted.position, search_limit(predicted, limit), edit found)
+  if predicted.own_limit < least_limit {
+    found.retain(
+      each => is_within_tiny(predicted.position, nearby.points[each.index], predicted.own_limit)
+    )
+  }
+}
+
+// The lesser of the two limits, or the least that a search can have.
+fn search_limit(predicted: Prediction, limit: Limit) -> Limit {
+  if predicted.own_limit >= limit { limit } else { max(predicted.own_limit, least_limit) }
 }
 
 // Going without a detection costs more than any pairing. It costs an announced track twice as much,

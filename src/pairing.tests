@@ -10,6 +10,10 @@ fn plain_cost(predicted: Prediction, point: Point) -> F64 {
   (predicted.position.x - point.x).powi(2) + (predicted.position.y - point.y).powi(2)
 }
 
+fn can_reach(predicted: Prediction, point: Point, limit: F64) -> Bool {
+  plain_cost(predicted, point) <= min(limit, predicted.own_limit).powi(2)
+}
+
 fn plain_miss_cost(predicted: Prediction, limit: F64) -> F64 {
   if not predicted.is_announced { return limit * limit }
 
@@ -24,13 +28,20 @@ fn random_prediction(edit rng: random.Rng, position: Point, stickiness: F64) -> 
   Prediction { position, is_announced, stickiness: if is_sticky { stickiness } else { 0.0 } }
 }
 
+// Most of them get a limit of their own, which may be 0.
+fn give_own_limits(edit rng: random.Rng, edit predictions: [Prediction]) {
+  for edit predicted in predictions {
+    if rng.chance(0.8) { predicted.own_limit = F64(rng.below(9)) }
+  }
+}
+
 // The plain version tries every way to pair them.
 fn lowest_cost(predictions: [Prediction], points: [Point], limit: F64) -> F64 {
   predicted = predictions.first() else return 0.0
   var lowest = plain_miss_cost(predicted, limit) + lowest_cost(predictions[1..], points, limit)
   for at, point in points {
+    if not can_reach(predicted, point, limit) { continue }
     cost = plain_cost(predicted, point)
-    if cost > limit * limit { continue }
     lowest =
       min(lowest, cost + lowest_cost(predictions[1..], points[..at] + points[at + 1..], limit))
   }
@@ -44,6 +55,20 @@ test "the closest pair is passed over if that lowers the total" {
 
 test "a pairing can reach the limit, but can't exceed it" {
   expect pair(predicted_at([0.0, 100.0]), on_line([110.0, 10.000001]), 10.0) == [none, 0]
+}
+
+// At the smaller scales, all of these distances have a square that rounds to 0, or nearly.
+test "a pairing can reach a track's own limit, but can't exceed it, however small that is" {
+  scale = 2.0.powi(each(0, -334, -335, -539, -600, -1000)) * each(1.0, 2.0.powi(-70))
+  predictions = [Prediction { position: Point.zero(), is_announced: true, own_limit: 5.0 * scale }]
+  expect pair(predictions, [Point { x: 3.0, y: -4.0 } * scale], 10.0) == [0]
+  expect pair(predictions, [Point { x: 3.25, y: -4.0 } * scale], 10.0) == [none]
+}
+
+test "a track whose own limit is 0 only takes a point that it's exactly on" {
+  predictions = [Prediction { position: Point.zero(), is_announced: true, own_limit: 0.0 }]
+  expect pair(predictions, on_line([5e-324, -1e-200, 1e-100, 1.0]), 10.0) == [none]
+  expect pair(predictions, on_line([-5e-324, 0.0]), 10.0) == [1]
 }
 
 test "an announced track wins a detection from a closer one that's tentative" {
@@ -86,7 +111,9 @@ test "it costs the same as trying every way to pair them" (seed: Int) {
   split = rng.below(10)
   limit = each(3.0, 5.0, 1e6)
   stickiness = each(0.0, 2.0, limit)
-  predictions = scene[..split].map(position => random_prediction(edit rng, position, stickiness))
+  var predictions =
+    scene[..split].map(position => random_prediction(edit rng, position, stickiness))
+  if each(false, true) { give_own_limits(edit rng, edit predictions) }
   points = scene[split..]
 
   var total = 0.0
@@ -113,7 +140,8 @@ test "a crowd is paired at its lowest cost, however far away the other points ar
   positions = crowd[..track_count] + List.filled_by(rng.below(4), _ => far_point(edit rng))
   limit = each(1e6, 1e9, 1e12, 1e100)
   stickiness = each(0.0, F64(1 + rng.below(12)), limit)
-  predictions = positions.map(position => random_prediction(edit rng, position, stickiness))
+  var predictions = positions.map(position => random_prediction(edit rng, position, stickiness))
+  if each(false, true) { give_own_limits(edit rng, edit predictions) }
   points = crowd[track_count..] + List.filled_by(rng.below(4), _ => far_point(edit rng))
   picks = pair(predictions, points, limit)
 
@@ -166,19 +194,20 @@ test "no stickiness changes what a track can reach" (seed: Int) {
   var rng = random.new(seed)
   scene = List.filled_by(12, _ => Point { x: F64(rng.below(20)), y: F64(rng.below(5)) })
   stickiness = each(0.0, 1e-9, 3.0, 5.0)
-  predictions = scene[..6].map(position => random_prediction(edit rng, position, stickiness))
+  var predictions = scene[..6].map(position => random_prediction(edit rng, position, stickiness))
+  if each(false, true) { give_own_limits(edit rng, edit predictions) }
   points = scene[6..]
 
   picks = pair(predictions, points, 5.0)
   for at, predicted in predictions {
     if picks[at] is some(index) {
-      expect plain_cost(predicted, points[index]) <= 25.0
+      expect can_reach(predicted, points[index], 5.0)
       continue
     }
 
     for point in points {
-      if plain_cost(predicted, point) > 25.0 { continue }
-      expect predictions.count(other => plain_cost(other, point) <= 25.0) > 1
+      if not can_reach(predicted, point, 5.0) { continue }
+      expect predictions.count(other => can_reach(other, point, 5.0)) > 1
     }
   }
 }

@@ -2,7 +2,7 @@
 
 part of pairing
 
-// Each prediction has a point within the limit or has none, and no point is picked twice.
+// Each prediction has a point within its limits or has none, and no point is picked twice.
 pub spec fn is_pairing(
   picks: [Size?],
   predictions: [Prediction],
@@ -11,15 +11,17 @@ pub spec fn is_pairing(
 ) -> Bool {
   picks.size == predictions.size
     and (every at, pick in picks {
-      if pick is some(index) { is_in_reach(index, predictions[at].position, points, limit) }
+      if pick is some(index) { is_in_reach(index, predictions[at], points, limit) }
     })
     and every j in 0..picks.size {
       every i in 0..j { picks[i] is none or picks[i] != picks[j] }
     }
 }
 
-pub spec fn is_in_reach(index: Size, predicted: Point, points: [Point], limit: F64) -> Bool {
-  index < points.size and is_within(predicted, points[index], limit)
+pub spec fn is_in_reach(index: Size, predicted: Prediction, points: [Point], limit: F64) -> Bool {
+  index < points.size
+    and is_within(predicted.position, points[index], limit)
+    and is_within_own(predicted.position, points[index], predicted.own_limit)
 }
 
 // No pairing at all costs less than `picks`, apart from rounding.
@@ -132,11 +134,11 @@ spec fn is_row_for(
 ) -> Bool {
   row.skip_cost == cost_of(none, predicted, points, unit)
     and (every offer in row.offers {
-      is_in_reach(offer.column, predicted.position, points, limit)
+      is_in_reach(offer.column, predicted, points, limit)
         and offer.cost == cost_of(offer.column, predicted, points, unit)
     })
     and every index in 0..points.size {
-      if is_in_reach(index, predicted.position, points, limit) {
+      if is_in_reach(index, predicted, points, limit) {
         any offer in row.offers { offer.column == index }
       }
     }
