@@ -353,7 +353,7 @@ spec fn starts_here(track: Track, points: [Point], settings: Settings) -> Bool {
 }
 
 // The track carries on from `before`, which was seen recently enough, and any point that it took is
-// within the limit of where that was heading. If it's new, this hit and the earlier ones in the
+// within its own limit. If it's new, this hit and the earlier ones in the
 // window add up to enough.
 spec fn follows(
   track: Track,
@@ -362,9 +362,8 @@ spec fn follows(
   now: Tick,
   settings: Settings,
 ) -> Bool {
-  predicted = before.heading_for(now)
   (if track.detection is some(index) {
-    index < points.size and point.is_within(predicted, points[index], settings.max_distance)
+    index < points.size and before.can_reach(points[index], now, settings)
   })
     and before.is_recent(now.time, settings)
     and if track.is_new {

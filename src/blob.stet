@@ -2,7 +2,7 @@
 
 import ./history { History }
 import ./motion { Motion }
-import ./point { Point, is_within }
+import ./point { Point, is_within, is_within_own }
 import ./settings { Settings }
 import ./tick { Tick, Time }
 
@@ -67,6 +67,12 @@ pub fn Blob.is_gone(self, settings: Settings) -> Bool {
 // How long it has gone without a detection, as of `time`.
 pub fn Blob.unseen_for(self, time: Time) -> Int { time - @history.last_time }
 
+// How far from its predicted position it can take a point, in a frame at `time`.
+pub fn Blob.own_limit(self, time: Time, settings: Settings) -> F64 {
+  base = settings.base_distance else return settings.max_distance
+  min(base + settings.stray_speed * F64(@unseen_for(time)), settings.max_distance)
+}
+
 // It's tentative, has just been detected, and has enough recent hits.
 pub spec fn Blob.has_earned_id(self, settings: Settings) -> Bool {
   @id is none and @detection is not none and @recent_hits.size >= settings.min_hits
@@ -82,7 +88,7 @@ pub spec fn Blob.is_after_announcing(self, before: Blob, next_id: Int, settings:
     }
 }
 
-// It's `before` a frame later: it either took a point within the limit of where it was heading, or
+// It's `before` a frame later: it either took a point within its limit of where it was heading, or
 // has coasted there, hidden. Only a frame in which it took a point is added to its hits and
 // history.
 pub spec fn Blob.continues(
@@ -95,7 +101,7 @@ pub spec fn Blob.continues(
   predicted = before.heading_for(now)
   if @detection is some(index) {
     index < points.size
-      and is_within(predicted, points[index], settings.max_distance)
+      and before.can_reach(points[index], now, settings)
       and @hidden_frames == 0
       and @history.extends(before.history, now, @motion.position)
       and (before.id is not none
@@ -112,6 +118,21 @@ pub spec fn Blob.continues(
 // Where it would be by `now`, if it has kept its velocity since the previous frame.
 pub spec fn Blob.heading_for(self, now: Tick) -> Point {
   @motion.position + @motion.velocity * F64(now.elapsed)
+}
+
+// The point is within its own limit of where it's heading, and so within `max_distance` too.
+pub spec fn Blob.can_reach(self, point: Point, now: Tick, settings: Settings) -> Bool {
+  is_within_own(@heading_for(now), point, @reach(now, settings))
+    and is_within(@heading_for(now), point, settings.max_distance)
+}
+
+// What its own limit has to be.
+pub spec fn Blob.reach(self, now: Tick, settings: Settings) -> F64 {
+  if settings.base_distance is some(base) {
+    min(base + settings.stray_speed * F64(now.time - @history.last_time), settings.max_distance)
+  } else {
+    settings.max_distance
+  }
 }
 
 pub spec fn Blob.hits_in_window(self, frame: Size, settings: Settings) -> [Size] {

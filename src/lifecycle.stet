@@ -83,7 +83,12 @@ pub fn step(edit blobs: List<Blob>, edit next_id: Id, input: Input) -> List<Blob
 fn prediction_of(blob: Blob, now: Tick, settings: Settings) -> Prediction {
   is_announced = blob.id is not none
   stickiness = if is_announced and blob.detection is not none { settings.stickiness } else { 0.0 }
-  Prediction { position: blob.motion.prediction(now.elapsed), is_announced, stickiness }
+  Prediction {
+    position: blob.motion.prediction(now.elapsed),
+    is_announced,
+    stickiness,
+    own_limit: blob.own_limit(now.time, settings),
+  }
 }
 
 // Gives each blob the point that was picked for it, or else lets it coast.
@@ -228,6 +233,7 @@ spec fn expected(blobs: [Blob], now: Tick, settings: Settings) -> [Prediction] {
     position: blob.heading_for(now),
     is_announced: blob.id is not none,
     stickiness: if blob.id is none or blob.detection is none { 0.0 } else { settings.stickiness },
+    own_limit: blob.reach(now, settings),
   })
 }
 

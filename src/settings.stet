@@ -28,6 +28,11 @@ pub data Settings {
 
   // How long a track can go without a detection. It ends in the first frame that's later than that.
   max_hidden_time: Int? = none,
+
+  // If `base_distance` is set, each track has its own limit: that, plus `stray_speed` times the
+  // time since its last detection, but never more than `max_distance`.
+  base_distance: F64? = none,
+  stray_speed: F64 = 0.0,
 }
 
 // Names the setting that's out of range.
@@ -40,6 +45,8 @@ pub table BadSetting | rule: Str {
   initial_velocity   | "from -1e100 to 1e100 on each axis"
   stickiness         | "from 0 to max_distance"
   max_hidden_time    | "at least 1"
+  base_distance      | "from 0 to max_distance"
+  stray_speed        | "from 0 to 1e100"
 }
 
 pub BadSetting is Shown {
@@ -61,6 +68,8 @@ pub fn Settings.problem(self) -> BadSetting? {
 
   if not (0.0 <= @stickiness <= @max_distance) { return :stickiness }
   if @max_hidden_time is some(time) and time < 1 { return :max_hidden_time }
+  if @base_distance is some(base) and not (0.0 <= base <= @max_distance) { return :base_distance }
+  if not (0.0 <= @stray_speed <= 1e100) { return :stray_speed }
   none
 }
 
@@ -74,4 +83,6 @@ pub spec fn Settings.is_in_range(self) -> Bool {
     and -1e100 <= @initial_velocity.y <= 1e100
     and 0.0 <= @stickiness <= @max_distance
     and (if @max_hidden_time is some(time) { time >= 1 })
+    and (if @base_distance is some(base) { 0.0 <= base <= @max_distance })
+    and 0.0 <= @stray_speed <= 1e100
 }

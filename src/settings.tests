@@ -10,6 +10,8 @@ test "the defaults are those in the README" {
     initial_velocity: Point.zero(),
     stickiness: 0.0,
     max_hidden_time: none,
+    base_distance: none,
+    stray_speed: 0.0,
   }
 }
 
@@ -62,6 +64,22 @@ test "max_hidden_time has to be at least 1, and is named after the older setting
   bad = Settings { ..usual, max_hidden_time: each(0, -1, Int.min_value()) }
   expect bad.problem() == :max_hidden_time
   expect Settings { ..bad, stickiness: 11.0 }.problem() == :stickiness
+}
+
+test "base_distance can be from 0 to the limit, and is named after max_hidden_time" {
+  expect Settings { ..usual, base_distance: each(0.0, 10.0) }.problem() is none
+  bad = Settings { ..usual, base_distance: each(-1.0, 10.5, F64.infinity(), F64.nan()) }
+  expect bad.problem() == :base_distance
+  expect Settings { ..bad, max_hidden_time: 0 }.problem() == :max_hidden_time
+  expect Settings { ..bad, max_hidden_time: 0, stickiness: 11.0 }.problem() == :stickiness
+}
+
+test "stray_speed can be from 0 to 1e100, even if it has no effect, and is named last" {
+  settings = Settings { ..usual, base_distance: each(none, some(2.0)) }
+  expect Settings { ..settings, stray_speed: each(0.0, 1e100) }.problem() is none
+  bad = Settings { ..settings, stray_speed: each(-1.0, 1e101, F64.infinity(), F64.nan()) }
+  expect bad.problem() == :stray_speed
+  expect Settings { ..bad, base_distance: -1.0 }.problem() == :base_distance
 }
 
 expect "{BadSetting.stickiness}" == "stickiness has to be from 0 to max_distance"

@@ -174,5 +174,55 @@ test "taps on two nearby keys of a panel that's silent while idle are separate t
   for tap in 0..100 { expect pairs(frames[3 * tap + 2]) == [(tap + 1, 0)] }
 }
 
+const growing = Settings { ..eager, base_distance: 2.0, stray_speed: 0.5 }
+
+test "a track's limit grows from its last detection, up to max_distance" {
+  expect pairs(last_frame(growing, [(0, [0.0]), (4, [4.0])])) == [(1, 0)]
+  expect pairs(last_frame(growing, [(0, [0.0]), (100, [10.0])])) == [(1, 0)]
+  expect pairs(last_frame(growing, [(0, [0.0]), (3, []), (6, [5.0])])) == [(1, 0)]
+  expect pairs(last_frame(growing, [(0, [0.0]), (4, [4.5])])) == [(1, none), (2, 0)]
+  expect pairs(last_frame(growing, [(0, [0.0]), (100, [10.5])])) == [(1, none), (2, 0)]
+}
+
+test "a track that can't reach a point leaves it to a farther one that can" {
+  settings = Settings { ..growing, stickiness: 10.0 }
+  frame = last_frame(settings, [(0, [0.0, 7.0]), (9, [0.0]), (10, [3.0])])
+  expect pairs(frame) == [(1, none), (2, 0)]
+}
+
+test "a track's own limit is measured from its predicted position" {
+  settings = Settings { ..growing, initial_velocity: Point { x: 5.0, y: 0.0 } }
+  expect pairs(last_frame(settings, [(0, [0.0]), (4, [0.0, 24.0])])) == [(1, 1), (2, 0)]
+}
+
+test "a tentative track has its own limit too" {
+  settings = Settings { ..growing, min_hits: 2 }
+  expect pairs(last_frame(settings, [(0, [0.0]), (4, [4.0])])) == [(1, 0)]
+  expect pairs(last_frame(settings, [(0, [0.0]), (4, [4.5])])).is_empty()
+}
+
+// Moving all three tracks along costs 192. A miss costs 200, but would cost 128 if it were priced
+// by their own limit.
+test "a miss is still priced by max_distance" {
+  settings = Settings { ..eager, base_distance: 1.0, stray_speed: 7.0 }
+  expect pairs(last_frame(settings, [(0, [0.0, 8.0, 16.0]), (1, [8.0, 16.0, 24.0])]))
+    == [(1, 0), (2, 1), (3, 2)]
+}
+
+test "stray_speed has no effect without base_distance, and can't pass max_distance with it" {
+  base_distance = each(none, some(0.0))
+  stray_speed = if base_distance is none { 0.001 } else { 1e100 }
+  settings = Settings { ..eager, base_distance, stray_speed }
+  time = each(1, latest)
+  expect pairs(last_frame(settings, [(0, [0.0]), (time, [10.0])])) == [(1, 0)]
+  expect pairs(last_frame(settings, [(0, [0.0]), (time, [10.5])])) == [(1, none), (2, 0)]
+}
+
+test "with a limit of 0, a track only takes a point that's just where it was predicted" {
+  settings = Settings { ..eager, base_distance: 0.0 }
+  expect pairs(last_frame(settings, [(0, [0.0]), (9, [0.0])])) == [(1, 0)]
+  expect pairs(last_frame(settings, [(0, [0.0]), (9, [1e-200])])) == [(1, none), (2, 0)]
+}
+
 expect "{BadTime { time: 4 }}"
   == "time 4 has to be from 0 to 4e18, and later than the previous frame's"

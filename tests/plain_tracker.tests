@@ -81,9 +81,14 @@ fn PlainTracker.cheapest(self, points: [Point], picks: [Size?]) -> (List<Size?>,
     best.1 += @settings.stickiness * @settings.stickiness
   }
 
+  var own_limit = @settings.max_distance
+  if @settings.base_distance is some(base) {
+    own_limit = min(own_limit, base + @settings.stray_speed * F64(@time - track.last_hit().time))
+  }
+
   for index, point in points {
     cost = (point - predicted).length_squared()
-    if cost > squared_limit or picks.has(index) { continue }
+    if cost.sqrt() > own_limit or picks.has(index) { continue }
     (all_picks, rest) = @cheapest(points, picks + [index])
     if cost + rest < best.1 { best = (all_picks, cost + rest) }
   }
@@ -249,5 +254,16 @@ test "it reports just what the plain tracker does" (seed: Int) {
 test "it still does when tracks end by time" (seed: Int) {
   var rng = random.new(seed), settings = random_settings(edit rng, each(0.0, 0.4, 1.0))
   settings.max_hidden_time = 1 + rng.below(8)
+  compare_runs(edit rng, settings, each(0.0, 0.7))
+}
+
+test "it still does when each track has its own limit" (seed: Int) {
+  var rng = random.new(seed), settings = random_settings(edit rng, each(0.0, 0.4, 1.0))
+  if rng.chance(0.5) { settings.max_hidden_time = 1 + rng.below(8) }
+  if rng.chance(0.9) {
+    settings.base_distance = settings.max_distance * rng.float() * F64(min(rng.below(4), 1))
+  }
+
+  settings.stray_speed = [0.0, 0.1, 0.5, 2.0][rng.below(4)]
   compare_runs(edit rng, settings, each(0.0, 0.7))
 }
