@@ -1,6 +1,6 @@
 // Checks the rules from outside, on generated input, using only what a user can see.
 
-import blobs { Point, Settings, Track, Tracker }
+import blobs { Frame, Point, Settings, Summary, Track, Tracker }
 import random
 
 // The plain version of one still blob's life. It returns the identifier that's reported in each
@@ -85,20 +85,96 @@ fn history_of(hits: [(Int, Point)]) -> blobs.History {
   }
 }
 
+const timed = Settings {
+  max_distance: 4.0,
+  min_hits: 1,
+  max_hidden_time: 6,
+  base_distance: 1.0,
+  stray_speed: 0.5,
+}
+
+// Whole numbers give many ties, and many points exactly at a limit.
+fn lattice_points(edit rng: random.Rng) -> List<Point> {
+  List.filled_by(rng.below(8), _ => Point { x: F64(rng.below(15)), y: F64(rng.below(4)) })
+}
+
+test "no track takes a point beyond its own limit, and each ends just when it's due" (seed: Int) {
+  var rng = random.new(seed), tracker = Tracker.new(Settings { ..timed, max_hidden_frames: 99 })
+  var live = Map<Int, Track>(), seen_at = Map<Int, Int>(), time = 0
+  for _ in 0..30 {
+    (elapsed, points) = (1 + rng.below(7), lattice_points(edit rng))
+    time += elapsed
+    frame = tracker.update_at(time, points)
+    expect frame.ended.map(summary => Int(summary.id))
+      == live.keys().filter(id => time - seen_at[id] > 6)
+
+    for track in frame.tracks {
+      index = track.detection else continue
+      unseen = time - (seen_at.put(track.id, time) else continue)
+      before = live[track.id]
+      distance = (before.position + before.velocity * F64(elapsed) - points[index]).length()
+      expect unseen <= 6 and distance <= min(1.0 + 0.5 * F64(unseen), 4.0)
+    }
+
+    live = Map.of(frame.tracks, track => (Int(track.id), track))
+  }
+}
+
+fn shifted(summaries: [Summary], shift: Int) -> List<Summary> {
+  summaries.map(summary => {
+    var later = summary
+    later.history.first_time += shift
+    later.history.last_time += shift
+    later
+  })
+}
+
+test "adding the same amount to every time changes nothing but the times" (seed: Int) {
+  var rng = random.new(seed), time = 0
+  shift = each(1, 1_800_000_000_000_000_001, 3_999_999_999_999_999_000)
+  settings = Settings { ..timed, min_hits: 1 + rng.below(3), stickiness: F64(rng.below(3)) }
+  var early = Tracker.new(settings), late = Tracker.new(settings)
+  for number in 0..30 {
+    points = lattice_points(edit rng)
+    (frame, late_frame) = if number > 0 and rng.chance(0.3) {
+      (early.update(points), late.update(points))
+    } else {
+      (early.update_at(time, points), late.update_at(time + shift, points))
+    }
+
+    expect late_frame
+      == Frame { ..frame, time: frame.time + shift, ended: shifted(frame.ended, shift) }
+    time = frame.time + 1 + rng.below(5)
+    if rng.chance(0.05) {
+      expect late.finish() == shifted(early.finish(), shift)
+      time = rng.below(100)
+    }
+  }
+
+  expect late.finish() == shifted(early.finish(), shift)
+}
+
 const rightward = Point { x: 1.0, y: 0.0 }
 const upward = Point { x: 0.0, y: 1.0 }
 
 test "positions stay finite at the ends of every range" (seed: Int) {
   values = [0.0, 5e-324, 1e-160, 1e-100, 1.0, 5e99, 1e100, 1e200, F64.max_value()]
   (along, across) = each((rightward, upward), (upward, rightward))
-  var rng = random.new(seed)
+  (max_distance, is_timed) = (each(1e-100, 1.0, 1e100), each(false, true))
+  var rng = random.new(seed), time = 0
   var tracker = Tracker.new(Settings {
-    max_distance: each(1e-100, 1.0, 1e100),
+    max_distance,
     min_hits: 1,
     recent_frames: Int.max_value(),
     max_hidden_frames: Int.max_value(),
     smoothing: [0.0, 5e-324, 0.5, 1.0][rng.below(4)],
     initial_velocity: along * [0.0, 1e100, -1e100][rng.below(3)],
+    base_distance: if is_timed {
+      [none, some(0.0), some(max_distance)][rng.below(3)]
+    } else {
+      none
+    },
+    stray_speed: [0.0, 5e-324, 1e100][rng.below(3)],
   })
 
   for _ in 0..8 {
@@ -106,7 +182,9 @@ test "positions stay finite at the ends of every range" (seed: Int) {
       along * values[rng.below(values.size)].copysign(rng.normal()) + across * values[rng.below(3)]
     })
 
-    for track in tracker.update(points).tracks {
+    time += [1, 1_000_000_000, 500_000_000_000_000_000][rng.below(3)]
+    frame = if is_timed { tracker.update_at(time, points) } else { tracker.update(points) }
+    for track in frame.tracks {
       expect track.position.x.is_finite() and track.velocity.x.is_finite()
       expect track.position.y.is_finite() and track.velocity.y.is_finite()
     }

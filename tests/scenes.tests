@@ -73,3 +73,27 @@ test "the reported positions are closer to the truth than the detections" {
   expect score(Scene {}, usual).error < 0.85
   expect score(Scene {}, Settings { ..usual, smoothing: 0.8 }).error < 0.7
 }
+
+// How many identifiers 300 parts get, on a belt that moves 30 in each frame of 33 ms, if the camera
+// drops one frame in ten. Times are in nanoseconds since 1970.
+fn belt_identifiers(is_timed: Bool) -> Int {
+  period = 33_000_000
+  speed = if is_timed { 30.0 / F64(period) } else { 30.0 }
+  var tracker = Tracker.new(Settings { ..usual, initial_velocity: Point { x: speed, y: 0.0 } })
+  var rng = random.new(1), count = 0
+  for frame in 0..1000 {
+    if rng.chance(0.1) { continue }
+    along = List.filled_by(300, part => 30.0 * F64(frame) - 90.0 * F64(part))
+    points =
+      along.filter(x => 0.0 <= x < 600.0).map(x => Point { x, y: 0.0 } + jitter(edit rng, 1.0))
+    time = 1_800_000_000_000_000_000 + period * frame
+    report = if is_timed { tracker.update_at(time, points) } else { tracker.update(points) }
+    count += report.tracks.count(track => track.is_new)
+  }
+
+  count
+}
+
+test "each part on a belt keeps one identifier through dropped frames, if they have times" {
+  expect belt_identifiers(true) == 300 and belt_identifiers(false) > 600
+}
