@@ -79,6 +79,34 @@ fn follow_pinches(pair_count: Size, max_distance: F64) {
   }
 }
 
+// `max_distance` puts every pair in reach, so this only ends in time if each track's search keeps
+// to its own limit. Every third part drops out for a frame, and the longest gap then ends them all.
+fn follow_timed_belt(part_count: Size, direction: Point) {
+  var tracker = Tracker.new(Settings {
+    max_distance: 1e100,
+    min_hits: 1,
+    initial_velocity: direction,
+    max_hidden_time: 100,
+    base_distance: 1.0,
+    stray_speed: 0.25,
+  })
+
+  started = Clock.monotonic()
+  for time in [0, 7, 8, 50, 53] {
+    parts = List.filled_by(part_count, at => at).filter(at => time != 8 or at % 3 > 0)
+    tracks = tracker.update_at(time, parts.map(at => direction * F64(10 * at + time))).tracks
+    is_right = tracks.size == part_count
+      and tracks.filter_map(
+        track => track.detection.map(index => (parts[index] + 1, Int(track.id)))
+      ) == parts.map(at => (at + 1, at + 1))
+    if not is_right { panic("a part on the timed belt has the wrong identifier") }
+  }
+
+  last = tracker.update_at(4_000_000_000_000_000_000, [Point.zero()])
+  if last.ended.size != part_count or last.tracks.size != 1 { panic("a track outlived a long gap") }
+  if Clock.monotonic() - started > 20s { panic("a wide max_distance stalled the tracker") }
+}
+
 fn main() {
   follow_long_belt(100_000)
   follow_pile(1000)
@@ -86,4 +114,6 @@ fn main() {
   follow_nudge(100_000)
   follow_pinches(50_000, 10.0)
   follow_pinches(300, 1e100)
+  follow_timed_belt(100_000, Point { x: 1.0, y: 0.0 })
+  follow_timed_belt(100_000, Point { x: 0.0, y: 1.0 })
 }
