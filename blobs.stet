@@ -164,6 +164,12 @@ fn Tracker.take_frame(edit self, time: Time, points: [Point]) -> Frame {
   first_new_id = @next_id
   input = Input { now, points, settings: @settings }
   expired = lifecycle.expire(edit @blobs, time, @settings)
+  spec rest = @blobs
+  prove has_distinct_ids(expired, @next_id)
+  prove every blob in expired {
+    if blob.id is some(id) { not has_id(rest, id) }
+  }
+
   gone = lifecycle.step(edit @blobs, edit @next_id, input)
   @frame_count += 1
   @last_time = time
@@ -173,7 +179,19 @@ fn Tracker.take_frame(edit self, time: Time, points: [Point]) -> Frame {
 
   // The oldest still comes first. A track that runs out of frames has gone unseen the longest, so
   // if any track has expired, it has too.
-  Frame { number: now.frame, time, tracks, ended: (expired + gone).filter_map(summary_of) }
+  prove has_distinct_ids(expired + gone, first_new_id)
+  ended = (expired + gone).filter_map(summary_of)
+  prove has_no_repeats(ended)
+  prove every summary in ended { not @has(summary.id) }
+  prove are_reports_of(tracks, @blobs, first_new_id)
+  frame = Frame { number: now.frame, time, tracks, ended }
+  prove are_all_apart(frame.tracks)
+  prove reuses_no_id(frame, old self, self)
+  prove keeps_to_settings(frame, old self, points)
+  prove loses_no_track(frame, old self)
+  prove ends_just_when_due(frame, old self, self)
+  prove moves_every_blob(frame, old self, self, points)
+  frame
 }
 
 // Ends every track, as at the end of a recording, and returns the summaries of those that were

@@ -4,7 +4,7 @@ part close_pairs, pairing_proofs
 
 import ./assignment { Cost, Offer, Row }
 import ./bounds
-import ./float_order { products_keep_order }
+import ./float_order { products_keep_order, squares_keep_order }
 import ./nearby { Nearby, Neighbor, has_index }
 import ./point {
   Limit, Point, are_finite, is_within, is_within_own, is_within_tiny, least_limit, squared_distance,
@@ -100,7 +100,10 @@ fn find_in_reach(nearby: Nearby, predicted: Prediction, limit: Limit, edit found
     if is_in_reach(index, predicted, nearby.points, limit) { has_index(found, index) }
   }
 
-  nearby.find_near(predicted.position, search_limit(predicted, limit), edit found)
+  radius = search_limit(predicted, limit)
+  proof squares_keep_order(radius, limit)
+  proof squares_keep_order(radius, max(predicted.own_limit, least_limit))
+  nearby.find_near(predicted.position, radius, edit found)
   if predicted.own_limit < least_limit {
     found.retain(
       each => is_within_tiny(predicted.position, nearby.points[each.index], predicted.own_limit)
