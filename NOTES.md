@@ -36,9 +36,9 @@
 - Costs are rounded down to steps of 2^-56 of `max_distance` squared, or finer if that dwarfs the
   scene. Pairs that cost under 2^24 steps are paired again in finer ones, so rounding only decides
   near ties: about 1 part in 2^24 of the squared distances at stake.
-- `stickiness` squared is rounded to the same steps, and works however large the limit is and whatever
-  far blobs share the frame. Where the steps are finer, it counts for 2^56 of them at most, which is
-  already more than any saving in distance.
+- `stickiness` squared is rounded to the same steps, and works however large the limit is and
+  whatever far blobs share the frame. Where the steps are finer, it counts for 2^56 of them at most,
+  which is already more than any saving in distance.
 - Among pairings that tie, the choice depends on the order of the points, but the same input always
   gives the same answer.
 - `max_distance` has to be from 1e-100 to 1e100, and each axis of `initial_velocity` within 1e100 of

@@ -2,8 +2,8 @@
 
 A Stet package that gives lasting identities to moving blobs, such as fingers on a touch panel,
 bubbles in a tube or parts on a belt. You pass in each frame's unlabeled points, and get back stable
-identifiers, smoothed positions and a summary of each track when it ends. Frames have to be evenly
-spaced, points are flat, and only Stet programs can import it.
+identifiers, smoothed positions and a summary of each track when it ends. Points are flat, and only
+Stet programs can import it.
 
 Add it to your project with `stet add PATH/TO/THIS/FOLDER vision/blobs`, and then:
 
@@ -30,56 +30,114 @@ track 1 moved 30
 ```
 demo/main.stet is a longer example, with two fingers, a dropout and a speck of dust.
 
+If frames aren't evenly spaced, give each its time. Here that's in milliseconds. The frame at 30 was
+dropped, and the sensor was silent from 40 to 900.
+
+```stet
+import vision/blobs { Point, Settings, Tracker }
+
+fn main() {
+  var tracker = Tracker.new(Settings {
+    max_distance: 40.0,
+    base_distance: 2.0,
+    stray_speed: 1.0,
+    max_hidden_time: 100,
+  })
+
+  for (time, x) in [(0, 0.0), (10, 10.0), (20, 20.0), (40, 40.0), (900, 40.0)] {
+    frame = tracker.update_at(time, [Point { x, y: 5.0 }])
+    for track in frame.tracks { Console.print("{time}: track {track.id} is at {track.position.x}") }
+    for summary in frame.ended {
+      Console.print("{time}: track {summary.id} was last seen at {summary.history.last_time}")
+    }
+  }
+}
+```
+```text
+20: track 1 is at 20
+40: track 1 is at 40
+900: track 1 was last seen at 40
+```
+
 ## Calls
 
 | Call | What it does |
 |-|-|
 | `Tracker.new(settings)` | Makes a tracker, or fails with a `BadSetting` that names what's out of range. |
-| `update(points)` | Takes one frame, and returns its `number`, its `tracks` (oldest first) and the summaries of those that `ended`. Call it for empty frames too. It fails with a `BadPoint` if a coordinate isn't finite. |
-| `finish()` | Ends every track and returns the summaries. The tracker can be used again. |
+| `update(points)` | Takes one frame, and returns its `number`, its `time`, its `tracks` (oldest first) and the summaries of those that `ended`. Call it for empty frames too. It fails with a `BadPoint` if a coordinate isn't finite. Its time is the previous frame's plus 1, or 0 for the very first. |
+| `update_at(time, points)` | The same, for a frame with a time: a whole number from 0 to 4 × 10^18, in any unit. That has to be later than the previous frame's, unless the tracker is new or has just been finished. Otherwise it fails with a `BadTime`, or a `BadPoint` if a point is bad too. The two calls can be mixed. |
+| `finish()` | Ends every track and returns the summaries. The tracker can be used again, even if the clock restarts. |
 
 - A **Point** is a `vectors.Vec2<F64>`, in any unit. For blobs on a line, leave `y` at 0.
-- A **Track** has an `id`, a smoothed `position`, a `velocity` per frame, `is_new` in the frame that
-  announces it, and `detection`, the index of the point that it took. While it's hidden, `detection`
-  is none, `hidden_frames` counts up and it coasts in a straight line.
-- A **Summary** has the `id` and a `history`: `first_frame`, `last_frame`, `hits`, `first_position`,
-  `last_position` and `path_length`. It runs from the first detection to the last.
+- A **Track** has an `id`, a smoothed `position`, a `velocity` per unit of time, `is_new` in the
+  frame that announces it, and `detection`, the index of the point that it took. While it's hidden,
+  `detection` is none, `hidden_frames` counts up and it coasts in a straight line.
+- A **Summary** has the `id` and a `history`: `first_frame`, `last_frame`, `first_time`,
+  `last_time`, `hits`, `first_position`, `last_position` and `path_length`. It runs from the first
+  detection to the last.
 
 | Setting | Default | Meaning |
 |-|-|-|
-| `max_distance` | required | How far a point can be from a track's predicted position and still join it. It doesn't grow while the track is hidden. |
+| `max_distance` | required | How far a point can be from a track's predicted position and still join it. It's every track's limit, unless `base_distance` is set. |
 | `min_hits`, `recent_frames` | 3, 5 | A track is announced once it has this many hits in this many frames. With `min_hits: 1`, that's at once. |
 | `max_hidden_frames` | 5 | How many frames in a row a track can miss. It ends if it misses one more. |
 | `smoothing` | 0.5 | From 0, which follows the points exactly, to 1. More removes more jitter, but lags on turns. |
-| `initial_velocity` | zero | How a track is assumed to move until its second hit. Set it for a fast belt. |
+| `initial_velocity` | zero | How far a track is assumed to move per unit of time, until its second hit. Set it for a fast belt. |
 | `stickiness` | 0 | A distance from 0 to `max_distance`. More favors a track that was just seen over a hidden one. Set it if blobs can merge. |
+| `max_hidden_time` | unset | At least 1. A track whose last detection is more than this before a frame's time ends in that frame, before the pairing. |
+| `base_distance` | unset | From 0 to `max_distance`. It gives each track its own limit: this, plus `stray_speed` times the time since its last detection, but never more than `max_distance`. |
+| `stray_speed` | 0 | From 0 to 1e100. It has no effect while `base_distance` is unset. |
+
+`recent_frames`, `max_hidden_frames` and `hidden_frames` count the frames that were accepted,
+however far apart they are.
 
 ## How it works
-Each track predicts its next position from a line that's fitted to its detections. Tracks and points
-are then paired at the lowest total cost. A pairing costs its squared distance, a tentative track
-that gets no point costs `max_distance` squared, and an announced one costs twice that. If the
-announced one took a point in the previous frame, it costs `stickiness` squared more. A point that's
-left over starts a tentative track, which you don't see until it's announced.
+Each track predicts its position at the frame's time, from a line that's fitted to its detections
+and their times. Tracks and points are then paired at the lowest total cost that keeps every track
+within its limit. A pairing costs its squared distance, a tentative track that gets no point costs
+`max_distance` squared, and an announced one costs twice that. If the announced one took a point in
+the previous frame, it costs `stickiness` squared more. A point that's left over starts a tentative
+track, which you don't see until it's announced.
 
-**If `max_distance` is more than the blobs' spacing,** a track that's right on its point can lose it,
-when that lowers the total. With still tracks at 0 and 8, a limit of 10 and points at 8 and 16, both
-tracks move along.
+**If `max_distance` is more than the blobs' spacing,** a track that's right on its point can lose
+it, when that lowers the total. With still tracks at 0 and 8, a limit of 10 and points at 8 and 16,
+both tracks move along.
+
+## Tracking by the clock
+**Use the sensor's capture times, and not the times when its frames arrive.** Frames can arrive in a
+burst, and two that are stamped almost together can give a wild velocity.
+
+Speeds are per unit of time, so 300 pixels a second is 3e-7 if times are in nanoseconds.
+- Set `max_hidden_time` to more than the longest dropout that a track should survive, and less than
+  the shortest pause between two blobs in one place, such as taps on a key. It has to be at least
+  the gap between frames, or no track gets a second hit. `max_hidden_frames` still applies, so raise
+  that if time alone should decide. Tracks only end in a frame, so if your sensor is silent while
+  idle and you want the summaries promptly, pass an empty frame.
+- Set `base_distance` to about five times the standard deviation of your sensor's jitter.
+- Set `stray_speed` to the most that a blob's velocity can differ from its track's. A new track
+  moves at `initial_velocity`, so if that's zero, allow for a blob's whole speed.
+- Then set `max_distance` wide enough to find a long-hidden blob. Tracks that were just seen keep
+  to their smaller limits, so they don't grab dust.
 
 ## When blobs merge
-When two blobs become one, as fingers do in a pinch, jitter can pass the point back and forth between
-their tracks, which keeps both alive. If you see that, set `stickiness` to about five times the
-standard deviation of your sensor's jitter. A hidden track then only wins a lone point from one that
-was just seen if its squared distance is less by `stickiness` squared. So the blob keeps one
+When two blobs become one, as fingers do in a pinch, jitter can pass the point back and forth
+between their tracks, which keeps both alive. If you see that, set `stickiness` to about five times
+the standard deviation of your sensor's jitter. A hidden track then only wins a lone point from one
+that was just seen if its squared distance is less by `stickiness` squared. So the blob keeps one
 identifier unless it jumps that far, and the spare track ends.
 
-The points alone can't tell a merge from two neighbors that flicker in turn. So **real neighbors that
-are no farther apart than about `stickiness` swap more easily when they flicker.**
+The points alone can't tell a merge from two neighbors that flicker in turn. So **real neighbors
+that are no farther apart than about `stickiness` swap more easily when they flicker.**
 
 ## Speed
-Keep `max_distance` near the most that a blob can stray from its prediction. Memory grows with the
-number of pairs that are within it. So does time, while most tracks can have their nearest point. On
-one core, bench/main.stet took about 1 µs a frame for 10 blobs, 0.25 ms for 1,000 and 50 ms for
-100,000. With every pair in reach, 1,000 took 30 ms.
+Keep the tracks' limits near the most that a blob can stray from its prediction. Memory grows with
+the number of pairs that are within them. So does time, while most tracks can have their nearest
+point. On one core, bench/main.stet took about 1 µs a frame for 10 blobs, 0.25 ms for 1,000 and
+50 ms for 100,000. With every pair in reach, 1,000 took 30 ms.
+
+A long gap between frames takes no more work than a short one, though limits that have grown can put
+more pairs in reach. A frame is slower if some limits are thousands of times others. With a
+`base_distance` of 0 and two frames 1 ns apart, 100,000 blobs in an upright tube took 2.5 s.
 
 **A frame can take far longer** if many tracks share their nearest point with another, as when a
 whole row is jolted by many spacings. Time then grows with the number of pairs times the number of
@@ -89,43 +147,50 @@ With two points in reach of each, a contrived row can still be quadratic: 0.2 s 
 for 20,000. If you can't trust the input, limit the number of points in a frame.
 
 ## What's proved
-For every call that returns:
+For every call that returns, with a time or without:
 - No point joins two tracks, and no track takes two points in a frame. Every point joins a track or
   starts one.
-- No track takes a point that's beyond the limit from its predicted position, which is its position
-  plus its velocity.
-- No other pairing within the limit costs less, counting tentative and hidden tracks and
+- No track takes a point that's beyond its own limit or `max_distance` from its predicted position,
+  which is its position plus its velocity times the time since the previous frame.
+- No other pairing within those limits costs less, counting tentative and hidden tracks and
   `stickiness`. That's at the costs above, after they're put in whole steps as NOTES.md says. Call a
   pair close if it costs under 2^24 steps, as when a blob stands still.
   - It's exact in a frame with at most one close pair, and in one whose close pairs are all taken.
   - In a frame with several, where one of them loses out, it's to within two steps for each track.
+- A track that has gone unseen for longer than `max_hidden_time` ends in that frame. It takes no
+  point, and the others are paired without it.
 - A track that gets no point coasts to its predicted position, and keeps its velocity.
 - Identifiers count up from 1. None is given out twice, and one that has ended never comes back.
 - A track is announced in just the first frame where it's detected and has enough recent hits.
-- A tentative track is dropped just when it has missed more frames in a row than it may, or at
-  `finish`, and gets no summary.
+- A tentative track is dropped just when it has missed more frames in a row than it may, has gone
+  unseen for too long a time, or at `finish`. It gets no summary.
 - An announced track is reported in every frame until it gets its one summary. That only happens at
-  `finish`, or when it misses more frames in a row than it may, and it's never hidden for longer.
-- A summary has its track's first and last detections' frames, its number of hits, and the ends and
-  the length of its path through the smoothed positions.
+  `finish`, or when it's past `max_hidden_frames` or `max_hidden_time`, and it's never reported once
+  it's past either.
+- A summary has its track's first and last detections' frames and times, its number of hits, and the
+  ends and the length of its path through the smoothed positions.
 - Frames count up from 0, and `finish` resets neither them nor the identifiers.
-- A frame is refused just if it has a point that isn't finite. The failure names such a point, and
-  nothing changes.
+- A frame's time is the one that it was given, or else the previous frame's plus 1, or 0 at first.
+- A frame is refused just if it has a point that isn't finite or is given a bad time. The failure
+  names such a point if there is one, and nothing changes, the clock included.
 - `Tracker.new` accepts just the settings that are in range.
 
 **Checked on every call:** the solver's answer is a valid pairing, and the cheapest of those that it
 was offered, and pairing the closest again keeps within that allowance. The checks are proved, and
-`update` would panic if one failed. The first three rules above rely on them. That the solver is
-offered every point within the limit, at the right cost, is proved.
+the call would panic if one failed. The first three rules above rely on them. That the solver is
+offered every point within a track's limit, at the right cost, is proved.
 
 **Only tested,** mostly against slow plain versions, one of them of the whole tracker:
-- That `update` always returns. No proof says that the solver ends or passes its checks, or that
-  nothing else panics.
+- That `update` and `update_at` always return. No proof says that the solver ends or passes its
+  checks, or that nothing else panics.
+- That adding the same amount to every frame's time changes nothing but the times reported.
+- That a track's own limit is still exact under 1e-100. Distances are scaled up there, and the proof
+  takes the scale as given.
 - The smoothing: the position and velocity that a track has after it takes a point, and that they
   stay finite. The proofs hold whatever those are, so they don't say that a track follows its blob.
   Simulated scenes test that.
-- That a huge limit or a far point doesn't blur small distances or `stickiness`. The proof allows any
-  pairing among costs that round to 0, and takes the cap on `stickiness` in NOTES.md as given.
+- That a huge limit or a far point doesn't blur small distances or `stickiness`. The proof allows
+  any pairing among costs that round to 0, and takes the cap on `stickiness` in NOTES.md as given.
 - That a merged blob keeps one identifier, and that a track never goes without a point that only it
   can reach.
 - The defaults, and which setting a `BadSetting` names.
