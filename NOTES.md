@@ -1,16 +1,23 @@
 # Notes
 
+## Open question
+Should a batch be able to start below an identifier that the tracker has already given out?
+`set_next_id` is asked to take any number from 1 to 4 × 10^18, but counting up from a lower one would
+reach identifiers that are used, and SPEC.md says that they're never reused. So it's refused, even
+if that number itself was skipped. Such a batch needs a new tracker, and so does undoing a mistyped
+high number once a track has been announced under it.
+
 ## Rules that must always hold
 1. A detection joins at most one track, and a track takes at most one detection in a frame.
 2. No track takes a point beyond its own limit, which is never more than `max_distance`, or after
    going unseen for longer than `max_hidden_time`.
 3. The pairings in a frame have the lowest total cost of those that keep every track within its own
    limit, with `stickiness` counted, however long they take to find.
-4. An identifier is never reused.
+4. An identifier is never reused, whatever number is set for the next track.
 5. A track is announced only after enough hits in its recent frames.
 6. An announced track is reported in every frame until it has been hidden for too many frames or
    unseen for too long a time, and then it gets exactly one summary.
-7. A frame that's refused changes nothing, the clock included.
+7. A call that's refused changes nothing, the clock and the next track's number included.
 8. No `stickiness` lets a track take a point beyond its limit, or stops it taking one that no other
    track can reach when it has no other.
 9. A `stickiness` of 0 changes no answer.
@@ -18,10 +25,14 @@
     reported.
 11. A frame without a time is never refused for its time, and a long gap takes no more work than a
     short one.
+12. A track has one identifier, from its announcement to its summary.
+13. Setting the next track's number changes nothing but the identifiers of tracks announced later.
 
 ## Other rules
-- Identifiers count up from 1 in the order that tracks are announced, and frames count from 0.
-  `finish` resets neither. Each tracker counts for itself, and so does a copy of one.
+- Identifiers count up in the order that tracks are announced, from 1 or from the number that was
+  set, and frames count from 0. `finish` resets neither. Each tracker counts for itself, and so does
+  a copy of one.
+- A number that was set and then replaced uses up nothing. Only an announcement does.
 - `finish` doesn't reset the clock either. It lets the next frame that's accepted have any time in
   range, and if that frame has none, it's at the previous frame's time plus 1.
 - Frames without a time count on past 4 × 10^18. No time can then be given until `finish`.
