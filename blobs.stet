@@ -6,7 +6,7 @@
 
 pub module
 
-import ./src/blob { Blob }
+import ./src/blob { Blob, max_set_id }
 import ./src/history
 import ./src/lifecycle {
   Input, are_announced, has_distinct_ids, has_id, is_moved_on, is_paired_cheapest, leaving, overdue,
@@ -65,17 +65,31 @@ pub BadTime is Shown {
   }
 }
 
-// Every identifier under `next_id` has been given out, and no other has. `last_time` is the latest
-// frame's, and `is_running` says whether there has been a frame since it was made or finished.
+// This number is out of range, or counting up from it would reach an identifier that's been used.
+pub data BadId { id: Int }
+
+pub BadId is Shown {
+  fn text(self) -> Text {
+    "identifier {@id} has to be from 1 to 4e18, and higher than any that has been given out"
+  }
+}
+
+// The next track to be announced gets `next_id`. `last_id` is the latest identifier to be given
+// out, and so the highest, or 0 if none has been. `last_time` is the latest frame's, and
+// `is_running` says whether there has been a frame since it was made or finished.
 pub type Tracker {
   pub readonly settings: Settings,
   pub readonly frame_count: Size = 0,
   pub readonly next_id: Id = 1,
   pub readonly last_time: Time? = none,
   pub readonly is_running: Bool = false,
+  last_id: Int = 0,
   blobs: List<Blob> = [],
 }
   claim @settings.is_in_range() and has_distinct_ids(@blobs, @next_id)
+  claim 0 <= @last_id < @next_id and every blob in @blobs {
+    if blob.id is some(id) { id <= @last_id }
+  }
   // No frame is counted twice among a blob's hits.
   claim every blob in @blobs { blob.has_hits_before(@frame_count) }
   claim every blob in @blobs { blob.may_stay(@settings) }
@@ -86,7 +100,7 @@ pub type Tracker {
       and blob.history.first_time <= blob.history.last_time <= time
   }
   claim every pub method {
-    @next_id >= old @next_id
+    @last_id >= old @last_id
       and @frame_count >= old @frame_count
       and identical(@settings, old @settings)
   }
@@ -101,7 +115,10 @@ pub fn Tracker.new(settings: Settings) -> Tracker fails BadSetting {
   claim succeeds == settings.is_in_range()
   claim if succeeds { identical(result.settings, settings) }
   claim if succeeds {
-    result.frame_count == 0 and result.next_id == 1 and result.blobs.is_empty()
+    result.frame_count == 0
+      and result.next_id == 1
+      and result.last_id == 0
+      and result.blobs.is_empty()
   }
 
   claim if succeeds { result.last_time is none and not result.is_running }
@@ -171,6 +188,7 @@ fn Tracker.take_frame(edit self, time: Time, points: [Point]) -> Frame {
   }
 
   gone = lifecycle.step(edit @blobs, edit @next_id, input)
+  if @next_id > first_new_id { @last_id = @next_id - 1 }
   @frame_count += 1
   @last_time = time
   @is_running = true
@@ -201,13 +219,21 @@ pub fn Tracker.finish(edit self) -> List<Summary> {
   claim @blobs.is_empty() and has_no_repeats(result)
   claim every id: Id { summarizes(result, id) == (old self).has(id) }
   claim are_summaries_of(result, old @blobs)
-  claim @frame_count == old @frame_count and @next_id == old @next_id
+  claim @frame_count == old @frame_count and @next_id == old @next_id and @last_id == old @last_id
   claim @last_time == old @last_time and not @is_running
 
   ended = @blobs.filter_map(summary_of)
   @blobs.clear()
   @is_running = false
   ended
+}
+
+// Sets the identifier of the next track to be announced, and later ones count up from it. It's from
+// 1 to 4e18, and has to be higher than any that has been given out, so that none is used again.
+// Until a track is announced, another call replaces it.
+pub fn Tracker.set_next_id(edit self, id: Int) fails BadId {
+  if not (@last_id < id <= max_set_id) { fail BadId { id } }
+  @next_id = id
 }
 
 fn track_of(blob: Blob, first_new_id: Id) -> Track? {
@@ -321,7 +347,8 @@ pub spec fn Tracker.accepts_time(self, time: Int) -> Bool {
 // Whether a track with this identifier has been announced, and hasn't ended.
 pub spec fn Tracker.has(self, id: Id) -> Bool { has_id(@blobs, id) }
 
-pub spec fn Tracker.has_ended(self, id: Id) -> Bool { id < @next_id and not @has(id) }
+// Whether this identifier's track has ended, or the numbering has skipped it for good.
+pub spec fn Tracker.has_ended(self, id: Id) -> Bool { id <= @last_id and not @has(id) }
 
 spec fn summarizes(summaries: [Summary], id: Id) -> Bool {
   any summary in summaries { summary.id == id }

@@ -6,8 +6,12 @@ import ./point { Point, is_within, is_within_own }
 import ./settings { Settings }
 import ./tick { Tick, Time }
 
-// A tracker numbers its tracks from 1, in the order that it announces them.
+// A tracker numbers its tracks upward, in the order that it announces them.
 pub type Id = Int where it >= 1
+
+// The highest number that can be set for the next track. An Int has room above it for every track
+// that may follow.
+pub const max_set_id = 4_000_000_000_000_000_000
 
 // All that a tracker knows about one blob. It's tentative until it has an `id`, and until then
 // `recent_hits` lists the recent frames in which it was detected. `detection` is its point's index
