@@ -3,7 +3,7 @@
 // The plain one is written from README.md and NOTES.md, and shares no code with the package. It
 // keeps every detection, fits each line from scratch and tries every pairing.
 
-import blobs { BadPoint, BadTime, Frame, History, Point, Settings, Summary, Track, Tracker }
+import blobs { BadId, BadPoint, BadTime, Frame, History, Point, Settings, Summary, Track, Tracker }
 import random
 
 // `smoothed` is where the track was taken to be, just after this detection.
@@ -17,7 +17,8 @@ data PlainTracker {
   tracks: List<PlainTrack> = [],
   frame: Size = 0,
   time: Int = -1,
-  last_id: Int = 0,
+  next_id: Int = 1,
+  used_ids: List<Int> = [],
 }
 
 fn PlainTrack.last_hit(self) -> Hit { @hits[@hits.size - 1] }
@@ -143,8 +144,9 @@ fn PlainTracker.update(edit self, time: Int?, points: [Point]) -> Frame {
     recent_hits = track.hits.count(hit => hit.frame > @frame - @settings.recent_frames)
     is_new = track.id is none and recent_hits >= @settings.min_hits
     if is_new {
-      @last_id += 1
-      track.id = @last_id
+      track.id = @next_id
+      @used_ids.push(@next_id)
+      @next_id += 1
     }
 
     @tracks.push(track)
@@ -160,6 +162,13 @@ fn PlainTracker.update(edit self, time: Int?, points: [Point]) -> Frame {
 
 fn PlainTracker.finish(edit self) -> List<Summary> {
   replace(edit @tracks, []).filter_map(track => track.summary())
+}
+
+// Returns whether it took the number.
+fn PlainTracker.set_next_id(edit self, id: Int) -> Bool {
+  if id < 1 or id > 4_000_000_000_000_000_000 or @used_ids.any(used => used >= id) { return false }
+  @next_id = id
+  true
 }
 
 // The two fit their lines in different ways, which round differently.
@@ -211,13 +220,30 @@ fn random_start(edit rng: random.Rng) -> Int {
   [0, 3_999_999_999_999_999_000][rng.below(2)] + rng.below(100)
 }
 
+// The number is near the next one, the latest one or an end of the range, on either side of it.
+fn compare_setting_id(edit rng: random.Rng, edit tracker: Tracker, edit plain: PlainTracker) {
+  near = if rng.chance(0.05) {
+    4_000_000_000_000_000_000
+  } else {
+    [1, plain.next_id, plain.next_id + 50, plain.used_ids.last() else 0][rng.below(4)]
+  }
+
+  id = near + rng.below(5) - 2
+  if plain.set_next_id(id) {
+    tracker.set_next_id(id)
+  } else {
+    expect tracker.set_next_id(id) fails BadId(bad) and bad.id == id
+  }
+}
+
 // The points are crowded, so tracks of every kind compete for them. They're at random places, so
 // no two pairings tie, and there's only one right answer. A frame is given a time with the chance
-// `timed`.
-fn compare_runs(edit rng: random.Rng, settings: Settings, timed: F64) {
+// `timed`, and the next track's number is set before it with the chance `renumbered`.
+fn compare_runs(edit rng: random.Rng, settings: Settings, timed: F64, renumbered: F64 = 0.0) {
   var tracker = Tracker.new(settings), plain = PlainTracker { settings }, may_restart = true
   for _ in 0..40 {
     points = List.filled_by(rng.below(4), _ => random_point(edit rng, 3.0))
+    while rng.chance(renumbered) { compare_setting_id(edit rng, edit tracker, edit plain) }
     if rng.chance(0.05) {
       expect_same_summaries(tracker.finish(), plain.finish())
       may_restart = true
@@ -238,6 +264,7 @@ fn compare_runs(edit rng: random.Rng, settings: Settings, timed: F64) {
     may_restart = false
 
     expect frame.number == plain_frame.number and frame.time == plain_frame.time
+    expect tracker.next_id == plain.next_id
     expect_same_tracks(frame.tracks, plain_frame.tracks)
     expect_same_summaries(frame.ended, plain_frame.ended)
   }
@@ -266,4 +293,10 @@ test "it still does when each track has its own limit" (seed: Int) {
 
   settings.stray_speed = [0.0, 0.1, 0.5, 2.0][rng.below(4)]
   compare_runs(edit rng, settings, each(0.0, 0.7))
+}
+
+test "it still does when the next track's number is set" (seed: Int) {
+  var rng = random.new(seed), settings = random_settings(edit rng, each(0.0, 0.4))
+  if rng.chance(0.5) { settings.max_hidden_time = 1 + rng.below(8) }
+  compare_runs(edit rng, settings, each(0.0, 0.7), renumbered: 0.3)
 }

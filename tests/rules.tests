@@ -154,6 +154,43 @@ test "adding the same amount to every time changes nothing but the times" (seed:
   expect late.finish() == shifted(early.finish(), shift)
 }
 
+fn renamed(summaries: [Summary], names: Map<Int, Int>) -> List<Summary> {
+  summaries.map(summary => Summary { ..summary, id: names[summary.id] })
+}
+
+// `names` gives each of the untouched tracker's identifiers the one that the other announced with
+// it.
+test "setting numbers only renames later tracks, and never reuses an identifier" (seed: Int) {
+  var rng = random.new(seed), names = Map<Int, Int>()
+  settings = Settings { ..timed, min_hits: 1 + rng.below(3), stickiness: F64(rng.below(3)) }
+  var untouched = Tracker.new(settings), tracker = Tracker.new(settings), time = 0
+  for _ in 0..30 {
+    while rng.chance(0.4) {
+      before = copy tracker
+      tracker.set_next_id(tracker.next_id + rng.below(41) - 20) catch _ { expect tracker == before }
+    }
+
+    if rng.chance(0.05) {
+      expect tracker.finish() == renamed(untouched.finish(), names)
+    }
+
+    time += 1 + rng.below(5)
+    points = lattice_points(edit rng)
+    (expected, frame) = (untouched.update_at(time, points), tracker.update_at(time, points))
+    expect frame.tracks.size == expected.tracks.size
+    for at, track in frame.tracks {
+      if not track.is_new { continue }
+      expect not names.values().has(track.id)
+      names[expected.tracks[at].id] = track.id
+    }
+
+    tracks = expected.tracks.map(track => Track { ..track, id: names[track.id] })
+    expect frame == Frame { ..expected, tracks, ended: renamed(expected.ended, names) }
+  }
+
+  expect tracker.finish() == renamed(untouched.finish(), names)
+}
+
 const rightward = Point { x: 1.0, y: 0.0 }
 const upward = Point { x: 0.0, y: 1.0 }
 
