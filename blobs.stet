@@ -205,6 +205,7 @@ fn Tracker.take_frame(edit self, time: Time, points: [Point]) -> Frame {
   frame = Frame { number: now.frame, time, tracks, ended }
   prove are_all_apart(frame.tracks)
   prove reuses_no_id(frame, old self, self)
+  prove uses_up_just_its_ids(frame, old self, self)
   prove keeps_to_settings(frame, old self, points)
   prove loses_no_track(frame, old self)
   prove ends_just_when_due(frame, old self, self)
@@ -232,6 +233,19 @@ pub fn Tracker.finish(edit self) -> List<Summary> {
 // 1 to 4e18, and has to be higher than any that has been given out, so that none is used again.
 // Until a track is announced, another call replaces it.
 pub fn Tracker.set_next_id(edit self, id: Int) fails BadId {
+  // The limit is written out again here, so that a slip in `max_set_id` would show.
+  claim succeeds == (1 <= id <= 4_000_000_000_000_000_000 and id > old @last_id)
+  claim if fails { identical(self, old self) }
+  claim if fails BadId(bad) { bad.id == id }
+  claim if succeeds {
+    @next_id == id and identical(self, Tracker { ..old self, next_id: @next_id })
+  }
+
+  // Counting up from here never reaches a track that's in view or has ended.
+  claim every used: Id {
+    if (old self).has(used) or (old self).has_ended(used) { used < @next_id }
+  }
+
   if not (@last_id < id <= max_set_id) { fail BadId { id } }
   @next_id = id
 }
@@ -258,6 +272,7 @@ spec fn is_next_frame(frame: Frame, was: Tracker, next: Tracker, points: [Point]
     and next.is_running
     and are_all_apart(frame.tracks)
     and reuses_no_id(frame, was, next)
+    and uses_up_just_its_ids(frame, was, next)
     and keeps_to_settings(frame, was, points)
     and loses_no_track(frame, was)
     and ends_just_when_due(frame, was, next)
@@ -275,8 +290,18 @@ spec fn are_all_apart(tracks: [Track]) -> Bool {
 // A new track's identifier has never been given out. Any other track was there before.
 spec fn reuses_no_id(frame: Frame, was: Tracker, next: Tracker) -> Bool {
   every track in frame.tracks {
-    track.id < next.next_id
-      and if track.is_new { track.id >= was.next_id } else { was.has(track.id) }
+    track.id <= next.last_id < next.next_id
+      and if track.is_new { track.id >= was.next_id > was.last_id } else { was.has(track.id) }
+  }
+}
+
+// Only an announcement uses up a number, so one that was set waits for it, and can be replaced.
+spec fn uses_up_just_its_ids(frame: Frame, was: Tracker, next: Tracker) -> Bool {
+  if every track in frame.tracks { not track.is_new } {
+    next.next_id == was.next_id and next.last_id == was.last_id
+  } else {
+    next.next_id == next.last_id + 1
+      and any track in frame.tracks { track.is_new and track.id == next.last_id }
   }
 }
 

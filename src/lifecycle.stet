@@ -26,6 +26,7 @@ pub fn step(edit blobs: List<Blob>, edit next_id: Id, input: Input) -> List<Blob
   proved require has_distinct_ids(blobs, next_id)
   proved require every blob in blobs { blob.has_hits_before(input.now.frame) }
   claim has_distinct_ids(blobs, next_id) and next_id >= old next_id
+  claim if next_id > old next_id { has_id(blobs, next_id - 1) }
   claim every blob in blobs { blob.has_hits_before(input.now.frame + 1) }
   claim has_distinct_detections(blobs)
   claim every blob in blobs {
@@ -165,6 +166,7 @@ fn remove_gone(edit blobs: List<Blob>, settings: Settings) -> List<Blob> {
 fn announce(edit blobs: [Blob], edit next_id: Id, settings: Settings) {
   proved require has_distinct_ids(blobs, next_id)
   claim has_distinct_ids(blobs, next_id) and next_id >= old next_id
+  claim if next_id > old next_id { has_id(blobs, next_id - 1) }
   claim are_announced(blobs, old blobs, old next_id, next_id, settings)
 
   for edit blob in blobs {
