@@ -107,6 +107,24 @@ fn follow_timed_belt(part_count: Size, direction: Point) {
   if Clock.monotonic() - started > 20s { panic("a wide max_distance stalled the tracker") }
 }
 
+// Each batch goes on while the earlier ones are still in view. The last starts at the highest
+// number that can be set, and counts on past it.
+fn follow_batches(batch_size: Size) {
+  var tracker = Tracker.new(Settings { max_distance: 4.0, min_hits: 1 }), serials = List<Int>()
+  for first in [5001, 1_000_000_000, 4_000_000_000_000_000_000] {
+    tracker.set_next_id(first)
+    serials.append(List.filled_by(batch_size, at => first + at))
+    points = List.filled_by(serials.size, slot => Point { x: 10.0 * F64(slot), y: 0.0 })
+    if tracker.update(points).tracks.map(track => Int(track.id)) != serials {
+      panic("a part in a batch has the wrong serial number")
+    }
+  }
+
+  if tracker.finish().map(summary => Int(summary.id)) != serials {
+    panic("a part's summary has the wrong serial number")
+  }
+}
+
 fn main() {
   follow_long_belt(100_000)
   follow_pile(1000)
@@ -116,4 +134,5 @@ fn main() {
   follow_pinches(300, 1e100)
   follow_timed_belt(100_000, Point { x: 1.0, y: 0.0 })
   follow_timed_belt(100_000, Point { x: 0.0, y: 1.0 })
+  follow_batches(100_000)
 }
