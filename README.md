@@ -67,6 +67,7 @@ fn main() {
 | `update(points)` | Takes one frame, and returns its `number`, its `time`, its `tracks` (oldest first) and the summaries of those that `ended`. Call it for empty frames too. It fails with a `BadPoint` if a coordinate isn't finite. Its time is the previous frame's plus 1, or 0 for the very first. |
 | `update_at(time, points)` | The same, for a frame with a time: a whole number from 0 to 4 × 10^18, in any unit. That has to be later than the previous frame's, unless the tracker is new or has just been finished. Otherwise it fails with a `BadTime`, or a `BadPoint` if a point is bad too. The two calls can be mixed. |
 | `finish()` | Ends every track and returns the summaries. The tracker can be used again, even if the clock restarts. |
+| `set_next_id(id)` | Sets the identifier of the next track to be announced, and later ones count up from it. It's a whole number from 1 to 4 × 10^18, and has to be higher than any that this tracker has given out. Otherwise it fails with a `BadId` that gives the number. The field `next_id` reads it back. |
 
 - A **Point** is a `vectors.Vec2<F64>`, in any unit. For blobs on a line, leave `y` at 0.
 - A **Track** has an `id`, a smoothed `position`, a `velocity` per unit of time, `is_new` in the
@@ -119,6 +120,46 @@ Speeds are per unit of time, so 300 pixels a second is 3e-7 if times are in nano
 - Then set `max_distance` wide enough to find a long-hidden blob. Tracks that were just seen keep
   to their smaller limits, so they don't grab dust.
 
+## Choosing the next track's number
+Identifiers count from 1 unless you call `set_next_id`. To carry on after a restart, save `next_id`
+and hand it to the new tracker:
+
+```stet
+import vision/blobs { Point, Settings, Tracker }
+
+fn main() {
+  settings = Settings { max_distance: 10.0, min_hits: 1 }
+  var tracker = Tracker.new(settings)
+  tracker.set_next_id(5001)
+  frame = tracker.update([Point { x: 0.0, y: 0.0 }, Point { x: 50.0, y: 0.0 }])
+  saved = tracker.next_id  // Store this before you log the frame's tracks.
+  for track in frame.tracks { Console.print("part {track.id}") }
+
+  var restarted = Tracker.new(settings)
+  restarted.set_next_id(saved)
+  for track in restarted.update([Point { x: 0.0, y: 0.0 }]).tracks {
+    Console.print("part {track.id}, after the restart")
+  }
+}
+```
+```text
+part 5001
+part 5002
+part 5003, after the restart
+```
+
+**A new tracker doesn't know what an earlier one gave out,** so a stale number repeats identifiers.
+Save `next_id` whenever it changes. It can count on past 4 × 10^18, but a new tracker can't be set
+to more than that.
+
+For a new batch, call `set_next_id` between frames. Tracks that are already announced keep their
+identifiers, and one that's still tentative gets the new numbering. The number waits for the next
+announcement, even through `finish`, and until then another call replaces it.
+
+**Once a track is announced, the numbering can't go back,** even to a number that was skipped, since
+counting up from there would reuse an identifier. A batch with lower serial numbers needs a new
+tracker.
+
 ## When blobs merge
 When two blobs become one, as fingers do in a pinch, jitter can pass the point back and forth
 between their tracks, which keeps both alive. If you see that, set `stickiness` to about five times
@@ -160,7 +201,11 @@ For every call that returns, with a time or without:
 - A track that has gone unseen for longer than `max_hidden_time` ends in that frame. It takes no
   point, and the others are paired without it.
 - A track that gets no point coasts to its predicted position, and keeps its velocity.
-- Identifiers count up from 1. None is given out twice, and one that has ended never comes back.
+- Identifiers count up from 1, or from the number that was set. A tracker gives none out twice, and
+  one that has ended never comes back. A track keeps its identifier from announcement to summary.
+- `set_next_id` takes just the numbers from 1 to 4 × 10^18 that are higher than any given out, and
+  changes nothing in the tracker but `next_id`. If it refuses one, the failure gives the number, and
+  nothing changes. A number that it takes waits until a track is announced or it's replaced.
 - A track is announced in just the first frame where it's detected and has enough recent hits.
 - A tentative track is dropped just when it has missed more frames in a row than it may, has gone
   unseen for too long a time, or at `finish`. It gets no summary.
@@ -184,6 +229,7 @@ offered every point within a track's limit, at the right cost, is proved.
 - That `update` and `update_at` always return. No proof says that the solver ends or passes its
   checks, or that nothing else panics.
 - That adding the same amount to every frame's time changes nothing but the times reported.
+- That setting a number changes nothing in later frames but the identifiers of new tracks.
 - That a track's own limit is still exact under 1e-100. Distances are scaled up there, and the proof
   takes the scale as given.
 - The smoothing: the position and velocity that a track has after it takes a point, and that they
