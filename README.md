@@ -193,22 +193,21 @@ For every call that returns, with a time or without:
   starts one.
 - No track takes a point that's beyond its own limit or `max_distance` from its predicted position,
   which is its position plus its velocity times the time since the previous frame.
-- No other pairing within those limits costs less, counting tentative and hidden tracks and
-  `stickiness`. That's at the costs above, after they're put in whole steps as NOTES.md says. Call a
-  pair close if it costs under 2^24 steps, as when a blob stands still.
-  - It's exact in a frame with at most one close pair, and in one whose close pairs are all taken.
-  - In a frame with several, where one of them loses out, it's to within two steps for each track.
+- No other pairing within those limits costs less, apart from the rounding that's described below.
+  That counts tentative tracks, hidden tracks and `stickiness`.
 - A track that has gone unseen for longer than `max_hidden_time` ends in that frame. It takes no
   point, and the others are paired without it.
 - A track that gets no point coasts to its predicted position, and keeps its velocity.
 - Identifiers count up from 1, or from the number that was set. A tracker gives none out twice, and
   one that has ended never comes back. A track keeps its identifier from announcement to summary.
+  Another tracker, or a copy of this one, can give out the same numbers.
 - `set_next_id` takes just the numbers from 1 to 4 × 10^18 that are higher than any given out, and
   changes nothing in the tracker but `next_id`. If it refuses one, the failure gives the number, and
   nothing changes. A number that it takes waits until a track is announced or it's replaced.
 - A track is announced in just the first frame where it's detected and has enough recent hits.
-- A tentative track is dropped just when it has missed more frames in a row than it may, has gone
-  unseen for too long a time, or at `finish`. It gets no summary.
+- A tentative track is dropped, with no summary, at `finish` or once it's past `max_hidden_frames`
+  or `max_hidden_time`, or has missed more than `recent_frames - min_hits` frames in a row. Nothing
+  else drops it.
 - An announced track is reported in every frame until it gets its one summary. That only happens at
   `finish`, or when it's past `max_hidden_frames` or `max_hidden_time`, and it's never reported once
   it's past either.
@@ -220,10 +219,16 @@ For every call that returns, with a time or without:
   names such a point if there is one, and nothing changes, the clock included.
 - `Tracker.new` accepts just the settings that are in range.
 
-**Checked on every call:** the solver's answer is a valid pairing, and the cheapest of those that it
-was offered, and pairing the closest again keeps within that allowance. The checks are proved, and
-the call would panic if one failed. The first three rules above rely on them. That the solver is
-offered every point within a track's limit, at the right cost, is proved.
+**Rounding:** the proof compares costs after rounding them down to whole steps. A step can be as
+large as 2^-56 of `max_distance` squared, so with a huge limit the proof says little about small
+distances. Call a track and a point close if their distance is under 1/65,536 of `max_distance`, as
+when a blob stands still. The rounded total is the very lowest if a frame has at most one close
+pair, or if every close pair is taken. Otherwise it's within two steps for each track.
+
+**Checked on every call:** the solver, which finds the cheapest pairing, isn't proved. A proved
+check looks at its answer, and panics if that isn't a valid pairing or costs more than this rounding
+allows. The first three rules above rely on that check. It's proved that the solver is offered every
+point within a track's limit, at the right cost.
 
 **Only tested,** mostly against slow plain versions, one of them of the whole tracker:
 - That `update` and `update_at` always return. No proof says that the solver ends or passes its
@@ -235,10 +240,12 @@ offered every point within a track's limit, at the right cost, is proved.
 - The smoothing: the position and velocity that a track has after it takes a point, and that they
   stay finite. The proofs hold whatever those are, so they don't say that a track follows its blob.
   Simulated scenes test that.
-- That a huge limit or a far point doesn't blur small distances or `stickiness`. The proof allows
-  any pairing among costs that round to 0, and takes the cap on `stickiness` in NOTES.md as given.
-- That a merged blob keeps one identifier, and that a track never goes without a point that only it
-  can reach.
+- That rounding only decides near ties, however huge the limit is or far away some point is.
+- That a `max_distance` that dwarfs the scene still gives the pairing that "How it works" describes.
+  The proof then lets misses and `stickiness` be priced by a smaller distance that spans the scene.
+- That `stickiness` keeps one identifier on a merged blob that jitters in place and is seen in every
+  frame.
+- That a track never goes without a point that only it can reach.
 - The defaults, and which setting a `BadSetting` names.
 
 Time and memory are only measured.
