@@ -1,19 +1,13 @@
 # Notes
 
-## Open question
-Should a batch be able to start below an identifier that the tracker has already given out?
-`set_next_id` is asked to take any number from 1 to 4 × 10^18, but counting up from a lower one would
-reach identifiers that are used, and SPEC.md says that they're never reused. So it's refused, even
-if that number itself was skipped. Such a batch needs a new tracker, and so does undoing a mistyped
-high number once a track has been announced under it.
-
 ## Rules that must always hold
 1. A detection joins at most one track, and a track takes at most one detection in a frame.
 2. No track takes a point beyond its own limit, which is never more than `max_distance`, or after
    going unseen for longer than `max_hidden_time`.
 3. The pairings in a frame have the lowest total cost of those that keep every track within its own
    limit, with `stickiness` counted, however long they take to find.
-4. An identifier is never reused, whatever number is set for the next track.
+4. An identifier is never reused. So a batch can't start at or below the highest identifier that the
+   tracker has given out, even at a number that was skipped.
 5. A track is announced only after enough hits in its recent frames.
 6. An announced track is reported in every frame until it has been hidden for too many frames or
    unseen for too long a time, and then it gets exactly one summary.
