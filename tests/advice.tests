@@ -1,0 +1,49 @@
+// Follows README.md's advice on settings, in scenes where the true identities are known.
+//
+// Each `advised_` function is one piece of that advice, so change the two together.
+
+import blobs { Frame, Point, Settings, Tracker }
+
+// Each list is the x of one frame's points.
+fn play(settings: Settings, frames: [List<F64>]) -> List<Frame> {
+  var tracker = Tracker.new(settings)
+  frames.map(xs => tracker.update(xs.map(x => Point { x, y: 0.0 })))
+}
+
+// The identifiers of the tracks that took a point, in the order of the points.
+fn takers(frame: Frame) -> List<Int> {
+  frame.tracks
+    .filter(track => track.detection is not none)
+    .sorted_by(track => track.detection else 0)
+    .map(track => Int(track.id))
+}
+
+fn ids_from(first: Int, count: Size) -> List<Int> { List.filled_by(count, at => first + at) }
+
+// `wide` would find a long-hidden blob.
+fn advised_max_distance(wide: F64) -> F64 { wide }
+
+// Still parts are 10 apart. In the last frame the first has left, and a new one is past the last.
+fn row_after_turnover(part_count: Size, stray_speed: F64, max_distance: F64) -> Frame {
+  row = List.filled_by(part_count, at => 10.0 * F64(at))
+  settings = Settings { max_distance, min_hits: 1, base_distance: 2.5, stray_speed }
+  play(settings, [row, row, row.map(x => x + 10.0)])[2]
+}
+
+test "with the advised max_distance, a row isn't renamed when one part leaves and one arrives" {
+  max_distance = advised_max_distance(100.0)
+  expect takers(row_after_turnover(100, 10.0, max_distance)) == ids_from(2, 100)
+}
+
+test "a long row keeps its identifiers if its own limits are short, or max_distance is" {
+  (stray_speed, max_distance) = each((5.0, 1000.0), (10.0, 12.5))
+  frame = row_after_turnover(100, stray_speed, max_distance)
+  expect takers(frame) == ids_from(2, 100)
+  expect frame.tracks[0].id == 1 and frame.tracks[0].detection is none
+  expect frame.tracks.filter(track => track.is_new).map(track => track.position.x) == [1000.0]
+}
+
+test "a long row moves along if its own limits reach the next part and max_distance is wide" {
+  frame = row_after_turnover(100, 10.0, 100.0)
+  expect takers(frame) == ids_from(1, 100) and frame.tracks.size == 100
+}
