@@ -3,6 +3,8 @@
 // Each `advised_` function is one piece of that advice, so change the two together.
 
 import blobs { Frame, Point, Settings, Tracker }
+import math { tau }
+import random
 
 // Each list is the x of one frame's points.
 fn play(settings: Settings, frames: [List<F64>]) -> List<Frame> {
@@ -19,6 +21,14 @@ fn takers(frame: Frame) -> List<Int> {
 }
 
 fn ids_from(first: Int, count: Size) -> List<Int> { List.filled_by(count, at => first + at) }
+
+fn any_direction(edit rng: random.Rng) -> Point {
+  angle = tau * rng.float()
+  Point { x: angle.cos(), y: angle.sin() }
+}
+
+// The scene's unit of distance, from a thousandth to a thousand.
+fn any_scale(edit rng: random.Rng) -> F64 { 10.0.pow(6.0 * rng.float() - 3.0) }
 
 // `wide` would find a long-hidden blob.
 fn advised_max_distance(wide: F64) -> F64 { wide }
@@ -46,4 +56,40 @@ test "a long row keeps its identifiers if its own limits are short, or max_dista
 test "a long row moves along if its own limits reach the next part and max_distance is wide" {
   frame = row_after_turnover(100, 10.0, 100.0)
   expect takers(frame) == ids_from(1, 100) and frame.tracks.size == 100
+}
+
+// A point is off by up to a quarter of `stray`, so a line through two of them predicts the next one
+// to within `stray`.
+test "with the advised max_distance, the parts that stay in any row keep their identifiers" (
+  seed: Int,
+) {
+  var rng = random.new(seed)
+  (part_count, spacing, gap) = (rng.between(2, 60), any_scale(edit rng), rng.between(1, 50))
+  (step, stray) = (any_direction(edit rng) * spacing, 0.4 * spacing * rng.float())
+  velocity = any_direction(edit rng) * spacing * rng.float()
+  stray_speed = 2.0 * spacing * rng.float() / F64(gap)
+  max_distance = advised_max_distance(spacing * 10.0.pow(4.0 * rng.float()))
+  var tracker = Tracker.new(Settings {
+    max_distance,
+    min_hits: rng.between(1, 3),
+    smoothing: rng.float(),
+    initial_velocity: velocity,
+    base_distance: stray,
+    stray_speed,
+  })
+
+  leaver = rng.below(part_count)
+  stayers = List.filled_by(part_count, slot => slot).filter(slot => slot != leaver)
+  for number in 0..10 {
+    slots = if number < 4 { ids_from(0, part_count) } else { stayers + [part_count] }
+    time = gap * number
+    points = slots.map(slot => {
+      step * F64(slot) + velocity * F64(time) + any_direction(edit rng) * 0.25 * stray * rng.float()
+    })
+
+    ids = takers(tracker.update_at(time, points))
+    if number >= 4 {
+      expect ids.first_items(stayers.size) == stayers.map(slot => slot + 1)
+    }
+  }
 }
