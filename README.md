@@ -102,7 +102,7 @@ track, which you don't see until it's announced.
 
 **If `max_distance` is more than the blobs' spacing,** a track that's right on its point can lose
 it, when that lowers the total. With still tracks at 0 and 8, a limit of 10 and points at 8 and 16,
-both tracks move along.
+both tracks move along. See "When a wide `max_distance` is safe".
 
 ## Tracking by the clock
 **Use the sensor's capture times, and not the times when its frames arrive.** Frames can arrive in a
@@ -117,8 +117,35 @@ Speeds are per unit of time, so 300 pixels a second is 3e-7 if times are in nano
 - Set `base_distance` to about five times the standard deviation of your sensor's jitter.
 - Set `stray_speed` to the most that a blob's velocity can differ from its track's. A new track
   moves at `initial_velocity`, so if that's zero, allow for a blob's whole speed.
-- Then set `max_distance` wide enough to find a long-hidden blob. Tracks that were just seen keep
-  to their smaller limits, so they don't grab dust.
+- Then set `max_distance` wide enough to find a long-hidden blob, but only if the next section says
+  that's safe. Tracks that were just seen keep to their smaller limits, so they don't grab dust.
+
+### When a wide `max_distance` is safe
+`max_distance` also prices a miss. If it's wide, and one part leaves a row as another arrives, it can
+be cheapest for **every track to take its neighbor's point, which renames the whole row.** Compare:
+- The limit of a track that was just seen: `base_distance` plus `stray_speed` times the longest gap
+  between frames.
+- The clearance: the blobs' closest spacing, less the most that one really strays from its
+  prediction.
+
+**A wide `max_distance` is safe if that limit is under the clearance.** If it isn't, lower
+`stray_speed` until it is, if your blobs allow that, or else **set `max_distance` under the
+clearance.** For still parts 10 apart and a `base_distance` of 2.5, a `stray_speed` of 5 is safe with
+any `max_distance`. One of 10 isn't, so set `max_distance` to 9, say, and not to 100.
+
+That advice has limits:
+- If blobs really stray by half their spacing or more, no setting is safe, so keep `max_distance` as
+  low as you can. A still row of up to 2 × (`max_distance` / spacing)² parts can be renamed, or a few
+  more with `stickiness`. With parts 10 apart, that's 3 parts at 12.5, and 200 at 100.
+- With a wide `max_distance`, a hidden track's limit still grows past the clearance. It can then take
+  a newcomer's point, and neighbors that were hidden together can move along. If a whole row can drop
+  out, as in an empty frame, count that time in the gap between frames.
+- With any `max_distance`, a hidden track can coast onto a neighbor and take its point. To stop that,
+  set `stickiness` to at least the most that a blob strays.
+
+**The unsafe choice is also slow in a crowd with ordinary dropouts.** Take 100,000 scattered blobs
+about 10 apart, with 5% lost in each frame, a `base_distance` of 2.5 and a `stray_speed` of 20. Two
+frames took 0.3 s with a `max_distance` of 22.5, and 4 s with 1,000. Another run went from 1 s to 7 s.
 
 ## Choosing the next track's number
 Identifiers count from 1 unless you call `set_next_id`. To carry on after a restart, save `next_id`
@@ -185,7 +212,8 @@ whole row is jolted by many spacings. Time then grows with the number of pairs t
 those tracks. With every pair in reach, a row of 2,000 took 0.13 s if it moved by 3 spacings. If it
 moves by its whole length, time is cubic: 0.2 s for 500 blobs, 2 s for 1,000 and 16 s for 2,000.
 With two points in reach of each, a contrived row can still be quadratic: 0.2 s for 10,000 and 0.8 s
-for 20,000. If you can't trust the input, limit the number of points in a frame.
+for 20,000. Ordinary dropouts in a crowd are enough if `max_distance` is wide, as "When a wide
+`max_distance` is safe" describes. If you can't trust the input, limit the number of points in a frame.
 
 ## What's proved
 For every call that returns, with a time or without:

@@ -30,8 +30,11 @@ fn any_direction(edit rng: random.Rng) -> Point {
 // The scene's unit of distance, from a thousandth to a thousand.
 fn any_scale(edit rng: random.Rng) -> F64 { 10.0.pow(6.0 * rng.float() - 3.0) }
 
-// `wide` would find a long-hidden blob.
-fn advised_max_distance(wide: F64) -> F64 { wide }
+// `wide` would find a long-hidden blob, and `seen_limit` is the own limit of a track that was just
+// seen.
+fn advised_max_distance(wide: F64, seen_limit: F64, clearance: F64) -> F64 {
+  if seen_limit < clearance { wide } else { 0.99 * clearance }
+}
 
 // Still parts are 10 apart. In the last frame the first has left, and a new one is past the last.
 fn row_after_turnover(part_count: Size, stray_speed: F64, max_distance: F64) -> Frame {
@@ -41,8 +44,10 @@ fn row_after_turnover(part_count: Size, stray_speed: F64, max_distance: F64) -> 
 }
 
 test "with the advised max_distance, a row isn't renamed when one part leaves and one arrives" {
-  max_distance = advised_max_distance(100.0)
-  expect takers(row_after_turnover(100, 10.0, max_distance)) == ids_from(2, 100)
+  (part_count, stray_speed) = (each(2, 100), each(5.0, 7.5, 10.0))
+  max_distance = advised_max_distance(100.0, 2.5 + stray_speed, 10.0)
+  frame = row_after_turnover(part_count, stray_speed, max_distance)
+  expect takers(frame) == ids_from(2, part_count)
 }
 
 test "a long row keeps its identifiers if its own limits are short, or max_distance is" {
@@ -58,6 +63,25 @@ test "a long row moves along if its own limits reach the next part and max_dista
   expect takers(frame) == ids_from(1, 100) and frame.tracks.size == 100
 }
 
+test "only a row of up to 2 × (max_distance / spacing)² parts moves along" {
+  (max_distance, most) = each((12.5, 3), (100.0, 200))
+  expect takers(row_after_turnover(most, 10.0, max_distance)) == ids_from(1, most)
+  expect takers(row_after_turnover(most + 1, 10.0, max_distance)) == ids_from(2, most + 1)
+}
+
+test "even a safe wide max_distance lets hidden tracks reach a neighbor or a newcomer" {
+  settings = Settings { max_distance: 100.0, min_hits: 1, base_distance: 2.5, stray_speed: 5.0 }
+  expect takers(play(settings, [[0.0, 10.0], [], [10.0, 20.0]])[2]) == [1, 2]
+  expect takers(play(settings, [[0.0, 10.0], [10.0], [-10.0, 10.0]])[2]) == [1, 2]
+}
+
+// The first part's last point is off by 1.9, so its track coasts to 9.5.
+test "a hidden track that coasts onto a neighbor only takes its point without stickiness" {
+  (stickiness, taker) = each((0.0, 1), (1.9, 2))
+  frames: List<List<F64>> = [[0.0, 10.0], [1.9, 10.0], [10.0], [10.0], [10.0], [9.5]]
+  expect takers(play(Settings { max_distance: 4.0, min_hits: 1, stickiness }, frames)[5]) == [taker]
+}
+
 // A point is off by up to a quarter of `stray`, so a line through two of them predicts the next one
 // to within `stray`.
 test "with the advised max_distance, the parts that stay in any row keep their identifiers" (
@@ -68,12 +92,14 @@ test "with the advised max_distance, the parts that stay in any row keep their i
   (step, stray) = (any_direction(edit rng) * spacing, 0.4 * spacing * rng.float())
   velocity = any_direction(edit rng) * spacing * rng.float()
   stray_speed = 2.0 * spacing * rng.float() / F64(gap)
-  max_distance = advised_max_distance(spacing * 10.0.pow(4.0 * rng.float()))
+  wide = spacing * 10.0.pow(4.0 * rng.float())
+  max_distance = advised_max_distance(wide, stray + stray_speed * F64(gap), spacing - stray)
   var tracker = Tracker.new(Settings {
     max_distance,
     min_hits: rng.between(1, 3),
     smoothing: rng.float(),
     initial_velocity: velocity,
+    stickiness: stray,
     base_distance: stray,
     stray_speed,
   })
