@@ -119,3 +119,42 @@ test "with the advised max_distance, the parts that stay in any row keep their i
     }
   }
 }
+
+// In all that follows, `jitter` is the standard deviation on each axis.
+fn noise(edit rng: random.Rng, jitter: F64) -> Point {
+  Point { x: rng.normal(), y: rng.normal() } * jitter
+}
+
+fn advised_base_distance(jitter: F64) -> F64 { 5.0 * jitter }
+
+// How many identifiers some parts get, side by side on a belt that moves at `initial_velocity`.
+// Their jitter is 1.
+fn belt_identifiers(settings: Settings, part_count: Size, frame_count: Int, seed: Int) -> Int {
+  var tracker = Tracker.new(settings), rng = random.new(seed), count = 0
+  for number in 0..frame_count {
+    moved = settings.initial_velocity * F64(number)
+    points = List.filled_by(part_count, at => {
+      Point { x: 0.0, y: 100.0 * F64(at) } + moved + noise(edit rng, 1.0)
+    })
+
+    count += tracker.update(points).tracks.count(track => track.is_new)
+  }
+
+  count
+}
+
+test "with the advised base_distance, each of 1,000 parts on a belt gets one identifier" {
+  settings = Settings {
+    max_distance: 40.0,
+    initial_velocity: Point { x: 3.0, y: 0.0 },
+    base_distance: advised_base_distance(1.0),
+  }
+
+  expect belt_identifiers(settings, 1000, 60, each(0..3)) == 1000
+}
+
+test "with the advised base_distance, a still finger keeps one identifier for 10,000 frames" {
+  smoothing = each(0.0, 0.5)
+  settings = Settings { max_distance: 40.0, smoothing, base_distance: advised_base_distance(1.0) }
+  expect belt_identifiers(settings, 1, 10_000, each(0..3)) == 1
+}
