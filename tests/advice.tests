@@ -158,3 +158,30 @@ test "with the advised base_distance, a still finger keeps one identifier for 10
   settings = Settings { max_distance: 40.0, smoothing, base_distance: advised_base_distance(1.0) }
   expect belt_identifiers(settings, 1, 10_000, each(0..3)) == 1
 }
+
+// A split is rare but always possible, so the seeds are fixed.
+test "with the advised base_distance and stray_speed, jitter splits no track in a drawn scene" {
+  var rng = random.new(each(0..200))
+  (jitter, shortest_gap) = (any_scale(edit rng), rng.between(1, 1000))
+  (smoothing, min_hits) = (F64(rng.below(5)) / 4.0, rng.between(1, 3))
+  (longest_gap, dropout) = (shortest_gap * [1, 3][rng.below(2)], [0.0, 0.05][rng.below(2)])
+  velocity = any_direction(edit rng) * 30.0 * jitter * rng.float() / F64(shortest_gap)
+  var tracker = Tracker.new(Settings {
+    max_distance: 100.0 * jitter,
+    min_hits,
+    smoothing,
+    initial_velocity: velocity,
+    base_distance: advised_base_distance(jitter),
+  })
+
+  places = List.filled_by(20, at => Point { x: 300.0 * jitter * F64(at), y: 0.0 })
+  var time = 0, count = 0
+  for _ in 0..40 {
+    time += rng.between(shortest_gap, longest_gap)
+    seen = places.filter(_ => not rng.chance(dropout))
+    points = seen.map(place => place + velocity * F64(time) + noise(edit rng, jitter))
+    count += tracker.update_at(time, points).tracks.count(track => track.is_new)
+  }
+
+  expect count == places.size
+}
