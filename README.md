@@ -114,9 +114,16 @@ Speeds are per unit of time, so 300 pixels a second is 3e-7 if times are in nano
   the gap between frames, or no track gets a second hit. `max_hidden_frames` still applies, so raise
   that if time alone should decide. Tracks only end in a frame, so if your sensor is silent while
   idle and you want the summaries promptly, pass an empty frame.
-- Set `base_distance` to about five times the standard deviation of your sensor's jitter.
+- Set `base_distance` to ten times your sensor's jitter, meaning its standard deviation on each axis.
+  Make that fifteen times if `smoothing` is under 0.5 or `min_hits` is under 3. It's measured from
+  the prediction, which jitters more than the points do, so less splits tracks: at five times, 1,000
+  parts got about 1,040 identifiers. This assumes normal jitter. A split is still possible, as
+  with one of a million drawn blobs in 40 frames, and a sensor that gives wild points needs more.
 - Set `stray_speed` to the most that a blob's velocity can differ from its track's. A new track
-  moves at `initial_velocity`, so if that's zero, allow for a blob's whole speed.
+  moves at `initial_velocity`, so if that's zero, allow for a blob's whole speed. Jitter upsets a
+  track's velocity too, so if blobs drop out or frames are uneven, add five times the jitter divided
+  by the shortest gap between frames. `max_distance` caps the limit that these two give, so leave
+  room for it.
 - Then set `max_distance` wide enough to find a long-hidden blob, but only if the next section says
   that's safe. Tracks that were just seen keep to their smaller limits, so they don't grab dust.
 

@@ -125,7 +125,12 @@ fn noise(edit rng: random.Rng, jitter: F64) -> Point {
   Point { x: rng.normal(), y: rng.normal() } * jitter
 }
 
-fn advised_base_distance(jitter: F64) -> F64 { 5.0 * jitter }
+fn advised_base_distance(jitter: F64, smoothing: F64 = 0.5, min_hits: Int = 3) -> F64 {
+  jitter * if smoothing < 0.5 or min_hits < 3 { 15.0 } else { 10.0 }
+}
+
+// For blobs that keep to `initial_velocity`, but drop out or come in uneven frames.
+fn advised_stray_speed(jitter: F64, shortest_gap: Int) -> F64 { 5.0 * jitter / F64(shortest_gap) }
 
 // How many identifiers some parts get, side by side on a belt that moves at `initial_velocity`.
 // Their jitter is 1.
@@ -155,7 +160,8 @@ test "with the advised base_distance, each of 1,000 parts on a belt gets one ide
 
 test "with the advised base_distance, a still finger keeps one identifier for 10,000 frames" {
   smoothing = each(0.0, 0.5)
-  settings = Settings { max_distance: 40.0, smoothing, base_distance: advised_base_distance(1.0) }
+  base_distance = advised_base_distance(1.0, smoothing)
+  settings = Settings { max_distance: 40.0, smoothing, base_distance }
   expect belt_identifiers(settings, 1, 10_000, each(0..3)) == 1
 }
 
@@ -165,13 +171,15 @@ test "with the advised base_distance and stray_speed, jitter splits no track in 
   (jitter, shortest_gap) = (any_scale(edit rng), rng.between(1, 1000))
   (smoothing, min_hits) = (F64(rng.below(5)) / 4.0, rng.between(1, 3))
   (longest_gap, dropout) = (shortest_gap * [1, 3][rng.below(2)], [0.0, 0.05][rng.below(2)])
+  is_steady = longest_gap == shortest_gap and dropout == 0.0
   velocity = any_direction(edit rng) * 30.0 * jitter * rng.float() / F64(shortest_gap)
   var tracker = Tracker.new(Settings {
     max_distance: 100.0 * jitter,
     min_hits,
     smoothing,
     initial_velocity: velocity,
-    base_distance: advised_base_distance(jitter),
+    base_distance: advised_base_distance(jitter, smoothing, min_hits),
+    stray_speed: if is_steady { 0.0 } else { advised_stray_speed(jitter, shortest_gap) },
   })
 
   places = List.filled_by(20, at => Point { x: 300.0 * jitter * F64(at), y: 0.0 })
