@@ -193,3 +193,41 @@ test "with the advised base_distance and stray_speed, jitter splits no track in 
 
   expect count == places.size
 }
+
+fn advised_stickiness(jitter: F64) -> F64 { 5.0 * jitter }
+
+// Two fingers close by `step` each in every frame, and are last seen `jump` either side of the
+// origin, after `frames_apart` frames. Then there's one point at the origin for 30 frames.
+data Pinch { jump: Point, step: Point, frames_apart: Int, jitter: F64 }
+
+fn keeps_one_identifier(settings: Settings, pinch: Pinch, edit rng: random.Rng) -> Bool {
+  var tracker = Tracker.new(settings)
+  for frames_left in reverse 0..pinch.frames_apart {
+    place = pinch.jump + pinch.step * F64(frames_left)
+    _ = tracker.update([-1.0, 1.0].map(side => place * side + noise(edit rng, pinch.jitter)))
+  }
+
+  ids = List.filled_by(30, _ => takers(tracker.update([noise(edit rng, pinch.jitter)])))
+  ids.all(each => each == [1]) or ids.all(each => each == [2])
+}
+
+test "with the advised stickiness, a point keeps one identifier after a moving pinch" {
+  (jump, step) = (Point { x: 6.0, y: 0.0 }, Point { x: 2.0, y: 0.0 })
+  pinch = Pinch { jump, step, frames_apart: 8, jitter: 0.5 }
+  settings = Settings { max_distance: 15.0, stickiness: advised_stickiness(0.5) }
+  var rng = random.new(1)
+  kept = List.filled_by(200, _ => keeps_one_identifier(settings, pinch, edit rng))
+  expect kept.count(each => each) == 200
+}
+
+const closing: List<List<F64>> = [[-10.0, 10.0], [-8.0, 8.0], [-6.0, 6.0]]
+
+test "too little stickiness lets the hidden track take the point as it coasts through" {
+  merged = closing + List<List<F64>>.filled(8, [-0.1])
+  frames = play(Settings { max_distance: 15.0, min_hits: 1, stickiness: 5.0 }, merged)
+  expect frames[3..].flat_map(takers) == [1; 8]
+  expect frames[8].ended.map(summary => Int(summary.id)) == [2]
+
+  slipping = play(Settings { max_distance: 15.0, min_hits: 1, stickiness: 2.5 }, merged)
+  expect slipping[3..].flat_map(takers) == [1, 1, 2, 2, 2, 2, 2, 2]
+}
