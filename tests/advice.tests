@@ -231,3 +231,16 @@ test "too little stickiness lets the hidden track take the point as it coasts th
   slipping = play(Settings { max_distance: 15.0, min_hits: 1, stickiness: 2.5 }, merged)
   expect slipping[3..].flat_map(takers) == [1, 1, 2, 2, 2, 2, 2, 2]
 }
+
+// A change of identifier is rare but always possible, so the seeds are fixed.
+test "with the advised stickiness, a point keeps one identifier after a drawn pinch" {
+  var rng = random.new(each(0..500))
+  (scale, direction) = (any_scale(edit rng), any_direction(edit rng))
+  (jump, speed) = (10.0 * scale * rng.float(), 5.0 * scale * F64(rng.below(2)) * rng.float())
+  (jitter, smoothing) = (scale * rng.float(), F64(rng.below(4)) / 4.0)
+  stickiness = advised_stickiness(jitter)
+  settings = Settings { max_distance: 50.0 * scale, smoothing, stickiness }
+  frames_apart = rng.between(3, 20)
+  pinch = Pinch { jump: direction * jump, step: direction * speed, frames_apart, jitter }
+  expect keeps_one_identifier(settings, pinch, edit rng)
+}
