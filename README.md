@@ -195,11 +195,27 @@ counting up from there would reuse an identifier. A batch with lower serial numb
 tracker.
 
 ## When blobs merge
-When two blobs become one, as fingers do in a pinch, jitter can pass the point back and forth
-between their tracks, which keeps both alive. If you see that, set `stickiness` to about five times
-the standard deviation of your sensor's jitter. A hidden track then only wins a lone point from one
+When two blobs become one, as fingers do in a pinch, the point can pass back and forth between their
+tracks, which keeps both alive. With `stickiness`, a hidden track only wins a lone point from one
 that was just seen if its squared distance is less by `stickiness` squared. So the blob keeps one
-identifier unless it jumps that far, and the spare track ends.
+identifier unless it strays that far from its track's prediction, and the spare track ends.
+
+The merge is itself a jump, and the spare track coasts on through the merged point. So set
+`stickiness` to the sum of:
+- The farthest that the merged point can be from where either blob was last seen. If it's midway,
+  that's half of their last gap.
+- How far each blob moves in a frame as they close.
+- Five times the standard deviation of the jitter, or ten times if `smoothing` is under 0.5.
+
+Fingers that close at 2 a frame each and are last seen 12 apart, with jitter of 0.5, need
+6 + 2 + 2.5 = 10.5. That advice has limits:
+- It's for a point that stays about where the blobs met, with normal jitter. Even then a change of
+  identifier is possible, as in 2 of 100,000 drawn pinches.
+- `stickiness` doesn't lengthen a track's reach. So make `max_distance`, and `base_distance` if it's
+  set, at least a third more than `stickiness`. With `smoothing` over 0.5, a track overshoots more
+  when its blob stops, so make them twice `stickiness`. Over 0.75, even that can be too little.
+- **A frame without the merged point can still change its identifier,** until the spare track has
+  ended. Both tracks are then hidden, so the nearer one takes the next point.
 
 The points alone can't tell a merge from two neighbors that flicker in turn. So **real neighbors
 that are no farther apart than about `stickiness` swap more easily when they flicker.**

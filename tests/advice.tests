@@ -194,7 +194,14 @@ test "with the advised base_distance and stray_speed, jitter splits no track in 
   expect count == places.size
 }
 
-fn advised_stickiness(jitter: F64) -> F64 { 5.0 * jitter }
+fn advised_stickiness(jump: F64, step: F64, jitter: F64, smoothing: F64 = 0.5) -> F64 {
+  jump + step + jitter * if smoothing < 0.5 { 10.0 } else { 5.0 }
+}
+
+// The least for `max_distance`, and for `base_distance` if that's set.
+fn advised_merge_limit(stickiness: F64, smoothing: F64) -> F64 {
+  stickiness * if smoothing > 0.5 { 2.0 } else { 4.0 / 3.0 }
+}
 
 // Two fingers close by `step` each in every frame, and are last seen `jump` either side of the
 // origin, after `frames_apart` frames. Then there's one point at the origin for 30 frames.
@@ -214,7 +221,7 @@ fn keeps_one_identifier(settings: Settings, pinch: Pinch, edit rng: random.Rng) 
 test "with the advised stickiness, a point keeps one identifier after a moving pinch" {
   (jump, step) = (Point { x: 6.0, y: 0.0 }, Point { x: 2.0, y: 0.0 })
   pinch = Pinch { jump, step, frames_apart: 8, jitter: 0.5 }
-  settings = Settings { max_distance: 15.0, stickiness: advised_stickiness(0.5) }
+  settings = Settings { max_distance: 15.0, stickiness: advised_stickiness(6.0, 2.0, 0.5) }
   var rng = random.new(1)
   kept = List.filled_by(200, _ => keeps_one_identifier(settings, pinch, edit rng))
   expect kept.count(each => each) == 200
@@ -232,14 +239,22 @@ test "too little stickiness lets the hidden track take the point as it coasts th
   expect slipping[3..].flat_map(takers) == [1, 1, 2, 2, 2, 2, 2, 2]
 }
 
+test "a frame without the merged point can change its identifier, whatever the stickiness" {
+  settings = Settings { max_distance: 15.0, min_hits: 1, stickiness: each(10.5, 15.0) }
+  frames = play(settings, closing + [[-0.1], [], [-0.1], [-0.1]])
+  expect frames[3..].flat_map(takers) == [1, 2, 2]
+}
+
 // A change of identifier is rare but always possible, so the seeds are fixed.
 test "with the advised stickiness, a point keeps one identifier after a drawn pinch" {
   var rng = random.new(each(0..500))
   (scale, direction) = (any_scale(edit rng), any_direction(edit rng))
   (jump, speed) = (10.0 * scale * rng.float(), 5.0 * scale * F64(rng.below(2)) * rng.float())
   (jitter, smoothing) = (scale * rng.float(), F64(rng.below(4)) / 4.0)
-  stickiness = advised_stickiness(jitter)
-  settings = Settings { max_distance: 50.0 * scale, smoothing, stickiness }
+  stickiness = advised_stickiness(jump, speed, jitter, smoothing)
+  limit = advised_merge_limit(stickiness, smoothing)
+  (max_distance, base_distance) = (each(limit, 10.0 * limit), each(none, some(limit)))
+  settings = Settings { max_distance, smoothing, stickiness, base_distance }
   frames_apart = rng.between(3, 20)
   pinch = Pinch { jump: direction * jump, step: direction * speed, frames_apart, jitter }
   expect keeps_one_identifier(settings, pinch, edit rng)
