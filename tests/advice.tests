@@ -259,3 +259,27 @@ test "with the advised stickiness, a point keeps one identifier after a drawn pi
   pinch = Pinch { jump: direction * jump, step: direction * speed, frames_apart, jitter }
   expect keeps_one_identifier(settings, pinch, edit rng)
 }
+
+// For blobs that can merge before they're announced.
+fn advised_recent_frames(min_hits: Int) -> Int { max(5, min_hits) }
+
+// Two blobs merge after one frame, and the point then jitters from side to side.
+fn early_merge(min_hits: Int, recent_frames: Int, stickiness: F64) -> List<Frame> {
+  xs = List<List<F64>>.filled_by(1000, at => [[0.4, 1.6][at % 2]])
+  play(Settings { max_distance: 10.0, min_hits, recent_frames, stickiness }, [[0.0, 2.0]] + xs)
+}
+
+test "with the advised recent_frames, a blob that merges before it's announced gets an identifier" {
+  frames = early_merge(4, advised_recent_frames(4), 3.0)
+  expect frames[7..].all(frame => takers(frame) == [1] and frame.tracks.size == 1)
+}
+
+test "a blob that merges early is announced after three hits in five frames" {
+  frames = early_merge(3, 5, 3.0)
+  expect frames[..3].all(frame => frame.tracks.is_empty()) and frames[3].tracks[0].is_new
+  expect frames[3..].all(frame => takers(frame) == [1] and frame.tracks.size == 1)
+}
+
+test "two tentative tracks can share five frames' hits so that neither gets four" {
+  expect early_merge(4, 5, each(0.0, 3.0, 10.0)).all(frame => frame.tracks.is_empty())
+}
