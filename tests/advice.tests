@@ -283,3 +283,29 @@ test "a blob that merges early is announced after three hits in five frames" {
 test "two tentative tracks can share five frames' hits so that neither gets four" {
   expect early_merge(4, 5, each(0.0, 3.0, 10.0)).all(frame => frame.tracks.is_empty())
 }
+
+// The point goes either round the blobs' places in turn, which shares the hits evenly, or at
+// random.
+test "with the advised recent_frames, any blobs that merge early get one identifier in time" (
+  seed: Int,
+) {
+  var rng = random.new(seed)
+  (blob_count, min_hits, is_in_turn) = (rng.between(2, 4), rng.between(2, 8), rng.chance(0.5))
+  recent_frames = advised_recent_frames(min_hits)
+  var tracker = Tracker.new(Settings {
+    max_distance: 20.0,
+    min_hits,
+    recent_frames,
+    max_hidden_frames: rng.below(10),
+    smoothing: rng.float(),
+    stickiness: 20.0 * rng.float(),
+  })
+
+  places = List.filled_by(blob_count, _ => any_direction(edit rng))
+  for _ in 0..rng.between(1, min_hits - 1) { _ = tracker.update(places) }
+  for number in 1..=3 * recent_frames {
+    place = places[if is_in_turn { number % blob_count } else { rng.below(blob_count) }]
+    frame = tracker.update([place + any_direction(edit rng) * 0.2 * rng.float()])
+    if number >= recent_frames { expect takers(frame) == [1] and frame.tracks.size == 1 }
+  }
+}
