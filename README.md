@@ -80,11 +80,11 @@ fn main() {
 | Setting | Default | Meaning |
 |-|-|-|
 | `max_distance` | required | How far a point can be from a track's predicted position and still join it. It's every track's limit, unless `base_distance` is set. |
-| `min_hits`, `recent_frames` | 3, 5 | A track is announced once it has this many hits in this many frames. With `min_hits: 1`, that's at once. |
+| `min_hits`, `recent_frames` | 3, 5 | A track is announced once it has this many hits in this many frames. With `min_hits: 1`, that's at once. If blobs can merge, see "When blobs merge". |
 | `max_hidden_frames` | 5 | How many frames in a row a track can miss. It ends if it misses one more. |
 | `smoothing` | 0.5 | From 0, which follows the points exactly, to 1. More removes more jitter, but lags on turns. |
 | `initial_velocity` | zero | How far a track is assumed to move per unit of time, until its second hit. Set it for a fast belt. |
-| `stickiness` | 0 | A distance from 0 to `max_distance`. More favors a track that was just seen over a hidden one. Set it if blobs can merge. |
+| `stickiness` | 0 | A distance from 0 to `max_distance`. More favors an announced track that was just seen over a hidden one. Set it if blobs can merge. |
 | `max_hidden_time` | unset | At least 1. A track whose last detection is more than this before a frame's time ends in that frame, before the pairing. |
 | `base_distance` | unset | From 0 to `max_distance`. It gives each track its own limit: this, plus `stray_speed` times the time since its last detection, but never more than `max_distance`. |
 | `stray_speed` | 0 | From 0 to 1e100. It has no effect while `base_distance` is unset. |
@@ -220,6 +220,16 @@ Fingers that close at 2 a frame each and are last seen 12 apart, with jitter of 
 The points alone can't tell a merge from two neighbors that flicker in turn. So **real neighbors
 that are no farther apart than about `stickiness` swap more easily when they flicker.**
 
+**`stickiness` only acts on an announced track that took a point in the previous frame.** If blobs
+merge before they're announced, their tentative tracks can share the hits so that none gets enough,
+and the blob then has no identifier for good. So if two can merge that early, set `recent_frames` to
+at least 2 × `min_hits` - 1. The defaults, 3 in 5, just meet that. A `min_hits` of 4 needs 7, and
+isn't safe with 5. If n blobs can merge into one, use n × (`min_hits` - 1) + 1.
+
+The blob is then announced within `recent_frames` frames of the merge, so long as it's seen in every
+frame and stays within its tracks' limits. Dropouts can delay it further, and a longer
+`recent_frames` also announces flickering dust more readily.
+
 ## Speed
 Keep the tracks' limits near the most that a blob can stray from its prediction. Memory grows with
 the number of pairs that are within them. So does time, while most tracks can have their nearest
@@ -294,8 +304,9 @@ point within a track's limit, at the right cost.
 - That rounding only decides near ties, however huge the limit is or far away some point is.
 - That a `max_distance` that dwarfs the scene still gives the pairing that "How it works" describes.
   The proof then lets misses and `stickiness` be priced by a smaller distance that spans the scene.
-- That `stickiness` keeps one identifier on a merged blob that jitters in place and is seen in every
-  frame.
+- The advice on settings, which tests/advice.tests follows on drawn rows, belts and pinches. That
+  includes that `stickiness` keeps one identifier on a merged blob that's announced, jitters in place
+  and is seen in every frame.
 - That a track never goes without a point that only it can reach.
 - The defaults, and which setting a `BadSetting` names.
 

@@ -261,7 +261,7 @@ test "with the advised stickiness, a point keeps one identifier after a drawn pi
 }
 
 // For blobs that can merge before they're announced.
-fn advised_recent_frames(min_hits: Int) -> Int { max(5, min_hits) }
+fn advised_recent_frames(min_hits: Int, blob_count: Int) -> Int { blob_count * (min_hits - 1) + 1 }
 
 // Two blobs merge after one frame, and the point then jitters from side to side.
 fn early_merge(min_hits: Int, recent_frames: Int, stickiness: F64) -> List<Frame> {
@@ -270,7 +270,7 @@ fn early_merge(min_hits: Int, recent_frames: Int, stickiness: F64) -> List<Frame
 }
 
 test "with the advised recent_frames, a blob that merges before it's announced gets an identifier" {
-  frames = early_merge(4, advised_recent_frames(4), 3.0)
+  frames = early_merge(4, advised_recent_frames(4, 2), 3.0)
   expect frames[7..].all(frame => takers(frame) == [1] and frame.tracks.size == 1)
 }
 
@@ -291,7 +291,7 @@ test "with the advised recent_frames, any blobs that merge early get one identif
 ) {
   var rng = random.new(seed)
   (blob_count, min_hits, is_in_turn) = (rng.between(2, 4), rng.between(2, 8), rng.chance(0.5))
-  recent_frames = advised_recent_frames(min_hits)
+  recent_frames = advised_recent_frames(min_hits, blob_count)
   var tracker = Tracker.new(Settings {
     max_distance: 20.0,
     min_hits,
