@@ -1,6 +1,6 @@
 // Runs frames that are too large for an ordinary test, and checks every identifier.
 
-import blobs { Point, Settings, Tracker }
+import blobs { Frame, Point, Settings, Tracker }
 
 // The parts are closer together than the distance limit, so each competes with its neighbors. In
 // each frame one leaves the end of the belt, and another arrives.
@@ -125,6 +125,43 @@ fn follow_batches(batch_size: Size) {
   }
 }
 
+// Every `seen_every`th blob is seen just before the last frame, so its limit there is 16 million
+// times less than the others'. No track has a choice of points. It returns how long the frames
+// took.
+fn follow_tube(blob_count: Size, seen_every: Size, is_upright: Bool) -> Duration {
+  var tracker =
+    Tracker.new(Settings { max_distance: 20.0, min_hits: 1, base_distance: 0.0, stray_speed: 1e-6 })
+
+  points = List.filled_by(blob_count, at => {
+    (across, along) = (F64(at) / 20_000.0, 20.0 * F64(at))
+    if is_upright { Point { x: across, y: along } } else { Point { x: along, y: across } }
+  })
+
+  started = Clock.monotonic()
+  _ = tracker.update_at(0, points)
+  _ = tracker.update_at(16_000_000, points.chunks(seen_every).map(chunk => chunk[0]))
+  if not is_unchanged(tracker.update_at(16_000_001, points), blob_count) {
+    panic("a blob in the tube has the wrong identifier")
+  }
+
+  Clock.monotonic() - started
+}
+
+// Each track took the point with its own index, and none is new or has ended.
+fn is_unchanged(frame: Frame, blob_count: Size) -> Bool {
+  frame.tracks.size == blob_count
+    and frame.ended.is_empty()
+    and frame.tracks.all(track => track.detection == track.id - 1 and not track.is_new)
+}
+
+fn compare_tubes(blob_count: Size, seen_every: Size) {
+  on_its_side = follow_tube(blob_count, seen_every, false)
+  upright = follow_tube(blob_count, seen_every, true)
+  if upright > on_its_side * 5 + 1s {
+    panic("a tube took {upright} upright, and {on_its_side} on its side")
+  }
+}
+
 fn main() {
   follow_long_belt(100_000)
   follow_pile(1000)
@@ -135,4 +172,6 @@ fn main() {
   follow_timed_belt(100_000, Point { x: 1.0, y: 0.0 })
   follow_timed_belt(100_000, Point { x: 0.0, y: 1.0 })
   follow_batches(100_000)
+  compare_tubes(100_000, 100_000)
+  compare_tubes(100_000, 2)
 }
