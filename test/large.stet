@@ -1,6 +1,7 @@
 // Runs frames that are too large for an ordinary test, and checks every identifier.
 
 import blobs { Frame, Point, Settings, Tracker }
+import random
 
 // The parts are closer together than the distance limit, so each competes with its neighbors. In
 // each frame one leaves the end of the belt, and another arrives.
@@ -162,6 +163,82 @@ fn compare_tubes(blob_count: Size, seen_every: Size) {
   }
 }
 
+// Ways to lay out blobs so that no two are within 20 of each other.
+type Layout = upright | on_its_side | slanted | corner | field
+
+// `across` is how far a blob is off its line.
+fn place_in(layout: Layout, at: Size, across: F64) -> Point {
+  along = 30.0 * F64(at + 1)
+  match layout {
+    :upright => Point { x: across, y: along }
+    :on_its_side => Point { x: along, y: across }
+    :slanted => Point { x: along + across, y: along }
+    :corner => if at % 2 == 0 {
+      Point { x: across, y: along }
+    } else {
+      Point { x: along, y: across }
+    }
+    :field => Point { x: 30.0 * F64(at % 20) + across, y: 30.0 * F64(at / 20) + across }
+  }
+}
+
+// The ways that tracks can be shared among limits, which are numbered from the least.
+type Mix = one_tiny | one_wide | half_tiny | every_size
+
+fn size_in(mix: Mix, at: Size, size_count: Int, edit rng: random.Rng) -> Int {
+  match mix {
+    :one_tiny => if at == 0 { 0 } else { size_count - 1 }
+    :one_wide => if at == 0 { size_count - 1 } else { 0 }
+    :half_tiny => rng.below(2) * (size_count - 1)
+    :every_size => rng.below(size_count)
+  }
+}
+
+// Each blob is last seen 4^size before the final frame, which is timed. That's the best of three
+// tries, since other work on the machine can delay one.
+fn time_final_frame(
+  settings: Settings,
+  points: [Point],
+  sizes: [Int],
+  size_count: Int,
+) -> Duration {
+  var tracker = Tracker.new(settings)
+  end = 1 << (2 * size_count)
+  _ = tracker.update_at(0, points)
+  for size in reverse 0..size_count {
+    seen = List.filled_by(points.size, at => at).filter(at => sizes[at] == size)
+    if not seen.is_empty() {
+      _ = tracker.update_at(end - (1 << (2 * size)), seen.map(at => points[at]))
+    }
+  }
+
+  var best = 1h
+  for _ in 0..3 {
+    var trial = copy tracker
+    started = Clock.monotonic()
+    frame = trial.update_at(end, points)
+    best = min(best, Clock.monotonic() - started)
+    if not is_unchanged(frame, points.size) { panic("a still blob has the wrong identifier") }
+  }
+
+  best
+}
+
+// Limits that are all at most 16 mustn't be much slower than if every one were 16.
+fn compare_limits(blob_count: Size, layout: Layout, mix: Mix, edit rng: random.Rng) {
+  (size_count, thickness) = (rng.between(10, 30), 5.0 * 0.1.powi(rng.below(3)))
+  points = List.filled_by(blob_count, at => place_in(layout, at, thickness * rng.float()))
+  sizes = List.filled_by(blob_count, at => size_in(mix, at, size_count, edit rng))
+  plain = Settings { max_distance: 16.0, min_hits: 1, max_hidden_frames: size_count }
+  growing = Settings { ..plain, base_distance: 0.0, stray_speed: 16.0 / 4.0.powi(size_count - 1) }
+
+  equal = time_final_frame(plain, points, sizes, size_count)
+  unequal = time_final_frame(growing, points, sizes, size_count)
+  if unequal > equal * 10 + 200ms {
+    panic("{layout.name}, {mix.name}: {unequal} with unequal limits, and {equal} with equal ones")
+  }
+}
+
 fn main() {
   follow_long_belt(100_000)
   follow_pile(1000)
@@ -172,6 +249,12 @@ fn main() {
   follow_timed_belt(100_000, Point { x: 1.0, y: 0.0 })
   follow_timed_belt(100_000, Point { x: 0.0, y: 1.0 })
   follow_batches(100_000)
+
+  var rng = random.new(1)
+  for layout in Layout.all {
+    for mix in Mix.all { compare_limits(40_000, layout, mix, edit rng) }
+  }
+
   compare_tubes(100_000, 100_000)
   compare_tubes(100_000, 2)
 }
