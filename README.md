@@ -237,8 +237,10 @@ point. On one core, bench/main.stet took about 1 µs a frame for 10 blobs, 0.25 
 50 ms for 100,000. With every pair in reach, 1,000 took 30 ms.
 
 A long gap between frames takes no more work than a short one, though limits that have grown can put
-more pairs in reach. A frame is slower if some limits are thousands of times others. With a
-`base_distance` of 0 and two frames 1 ns apart, 100,000 blobs in an upright tube took 2.5 s.
+more pairs in reach. Unequal limits cost little, whichever way the blobs are lined up. With some
+limits 16 million times others, three frames of 100,000 blobs in a tube took under 50 ms, upright or
+on its side. With limits of up to 30 very different sizes, a frame took up to five times as long as
+with equal ones.
 
 **A frame can take far longer** if many tracks share their nearest point with another, as when a
 whole row is jolted by many spacings. Time then grows with the number of pairs times the number of

@@ -77,8 +77,9 @@ fn sort_strip(edit entries: [Entry], start: Size, end: Size) {
   entries[start..end].sort_by(entry => entry.point.y)
 }
 
-// Replaces the contents of `found` with the points that are within the limit of `center`.
-pub fn Nearby.find_near(self, center: Point, limit: Limit, edit found: List<Neighbor>) {
+// Replaces the contents of `found` with the points that are within the limit of `center`. It
+// returns how many strips it had to search.
+pub fn Nearby.find_near(self, center: Point, limit: Limit, edit found: List<Neighbor>) -> Size {
   claim every neighbor in found { is_neighbor(neighbor, center, @points, limit) }
   claim every index, point in @points {
     if is_within(center, point, limit) { has_index(found, index) }
@@ -96,11 +97,13 @@ pub fn Nearby.find_near(self, center: Point, limit: Limit, edit found: List<Neig
     strip = @strips[at]
     if is_far_above(strip.left, center.x, limit) {
       proof right_strips_are_out_of_reach(self, center, limit, at)
-      break
+      return at - first
     }
 
     @search_strip(strip, center, limit, edit found)
   }
+
+  @strips.size - first
 }
 
 // Adds the strip's points that are within the limit to `found`.

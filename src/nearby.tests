@@ -2,7 +2,7 @@ import random
 
 fn found_near(points: [Point], center: Point, limit: Limit, width: Limit? = none) -> List<Int> {
   var found = List<Neighbor>()
-  Nearby.new(points, width else limit).find_near(center, limit, edit found)
+  _ = Nearby.new(points, width else limit).find_near(center, limit, edit found)
   found.map(neighbor => Int(neighbor.index)).sorted()
 }
 
@@ -42,6 +42,13 @@ test "each strip is as wide as it may be, and no wider" {
   points = List.filled_by(10, at => Point { x: F64(9 - at), y: 0.0 })
   sides = Nearby.new(points, 3.0).strips.map(strip => (strip.left, strip.right))
   expect sides == [(0.0, 3.0), (4.0, 7.0), (8.0, 9.0)]
+}
+
+test "a search counts just the strips that it reaches" {
+  points = List.filled_by(10, at => Point { x: F64(at), y: 0.0 })
+  (x, count) = each((-5.0, 0), (0.0, 3), (4.0, 5), (9.0, 3), (15.0, 0))
+  var found = List<Neighbor>()
+  expect Nearby.new(points, 0.5).find_near(Point { x, y: 50.0 }, 2.0, edit found) == count
 }
 
 // Tenths on a small lattice give repeated points, and distances that round to either side of the

@@ -211,3 +211,21 @@ test "no stickiness changes what a track can reach" (seed: Int) {
     }
   }
 }
+
+// The points are in an upright tube, so the strips are cut again several times as the limits grow.
+test "tracks with limits of every size are each offered just the points in their reach" (
+  seed: Int,
+) {
+  var rng = random.new(seed)
+  points = List.filled_by(200, _ => Point { x: F64(rng.below(256)), y: F64(rng.below(2048)) })
+  predictions = points.map(position => {
+    Prediction { position, is_announced: true, own_limit: F64((1 << rng.below(10)) - 1) }
+  })
+
+  for at, row in rows_for(predictions, points, 300.0, 300.0 * 300.0) {
+    in_reach = List
+      .filled_by(points.size, index => index)
+      .filter(index => can_reach(predictions[at], points[index], 300.0))
+    expect row.offers.map(offer => offer.column).sorted() == in_reach
+  }
+}

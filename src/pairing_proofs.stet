@@ -124,6 +124,20 @@ spec fn are_rows_for(
     and every at, row in rows { is_row_for(row, predictions[at], points, limit, unit) }
 }
 
+// The rows are right, apart from those that are still waiting.
+spec fn are_rows_but(
+  waiting: [Int],
+  rows: [Row],
+  predictions: [Prediction],
+  points: [Point],
+  limit: F64,
+  unit: F64,
+) -> Bool {
+  rows.size == predictions.size and every at, row in rows {
+    waiting.has(at) or is_row_for(row, predictions[at], points, limit, unit)
+  }
+}
+
 // The row offers all of the points in reach and no others, and each choice has its right cost.
 spec fn is_row_for(
   row: Row,
