@@ -23,8 +23,8 @@
 13. Setting the next track's number changes nothing but the identifiers of tracks announced later.
 14. Tracks with tiny limits don't make a frame much slower for the others, whichever way the blobs
     are lined up.
-15. With settings chosen as README.md advises, and within the limits that it gives, a row, a belt and
-    a pinch keep their identifiers.
+15. With settings chosen as README.md advises, and within the limits that it gives, a row, a belt
+    and a pinch keep their identifiers.
 
 ## Other rules
 - Identifiers count up in the order that tracks are announced, from 1 or from the number that was

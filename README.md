@@ -114,10 +114,10 @@ Speeds are per unit of time, so 300 pixels a second is 3e-7 if times are in nano
   the gap between frames, or no track gets a second hit. `max_hidden_frames` still applies, so raise
   that if time alone should decide. Tracks only end in a frame, so if your sensor is silent while
   idle and you want the summaries promptly, pass an empty frame.
-- Set `base_distance` to ten times your sensor's jitter, meaning its standard deviation on each axis.
-  Make that fifteen times if `smoothing` is under 0.5 or `min_hits` is under 3. It's measured from
-  the prediction, which jitters more than the points do, so less splits tracks: at five times, 1,000
-  parts got about 1,040 identifiers. This assumes normal jitter. A split is still possible, as
+- Set `base_distance` to ten times your sensor's jitter, meaning its standard deviation on each
+  axis. Make that fifteen times if `smoothing` is under 0.5 or `min_hits` is under 3. It's measured
+  from the prediction, which jitters more than the points do, so less splits tracks: at five times,
+  1,000 parts got about 1,040 identifiers. This assumes normal jitter. A split is still possible, as
   with one of a million drawn blobs in 40 frames, and a sensor that gives wild points needs more.
 - Set `stray_speed` to the most that a blob's velocity can differ from its track's. A new track
   moves at `initial_velocity`, so if that's zero, allow for a blob's whole speed. Jitter upsets a
@@ -128,31 +128,33 @@ Speeds are per unit of time, so 300 pixels a second is 3e-7 if times are in nano
   that's safe. Tracks that were just seen keep to their smaller limits, so they don't grab dust.
 
 ### When a wide `max_distance` is safe
-`max_distance` also prices a miss. If it's wide, and one part leaves a row as another arrives, it can
-be cheapest for **every track to take its neighbor's point, which renames the whole row.** Compare:
+`max_distance` also prices a miss. If it's wide, and one part leaves a row as another arrives, it
+can be cheapest for **every track to take its neighbor's point, which renames the whole row.**
+Compare:
 - The limit of a track that was just seen: `base_distance` plus `stray_speed` times the longest gap
   between frames.
 - The clearance: the blobs' closest spacing, less the most that one really strays from its
-  prediction.
+  prediction. For jitter, count the `base_distance` that's advised above.
 
 **A wide `max_distance` is safe if that limit is under the clearance.** If it isn't, lower
 `stray_speed` until it is, if your blobs allow that, or else **set `max_distance` under the
-clearance.** For still parts 10 apart and a `base_distance` of 2.5, a `stray_speed` of 5 is safe with
-any `max_distance`. One of 10 isn't, so set `max_distance` to 9, say, and not to 100.
+clearance.** For still parts 10 apart and a `base_distance` of 2.5, a `stray_speed` of 5 is safe
+with any `max_distance`. One of 10 isn't, so set `max_distance` to 9, say, and not to 100.
 
 That advice has limits:
 - If blobs really stray by half their spacing or more, no setting is safe, so keep `max_distance` as
-  low as you can. A still row of up to 2 × (`max_distance` / spacing)² parts can be renamed, or a few
-  more with `stickiness`. With parts 10 apart, that's 3 parts at 12.5, and 200 at 100.
-- With a wide `max_distance`, a hidden track's limit still grows past the clearance. It can then take
-  a newcomer's point, and neighbors that were hidden together can move along. If a whole row can drop
-  out, as in an empty frame, count that time in the gap between frames.
-- With any `max_distance`, a hidden track can coast onto a neighbor and take its point. To stop that,
-  set `stickiness` to at least the most that a blob strays.
+  low as you can. In a still row, a stretch of up to 2 × (`max_distance` / spacing)² parts can be
+  renamed, or more with `stickiness`. With parts 10 apart, that's 3 parts at 12.5, and 200 at 100.
+- With a wide `max_distance`, a hidden track's limit still grows past the clearance. It can then
+  take a newcomer's point, and neighbors that were hidden together can move along. If a whole row
+  can drop out, as in an empty frame, count that time in the gap between frames.
+- With any `max_distance`, a hidden track can coast onto a neighbor and take its point. To protect a
+  neighbor that was just seen, set `stickiness` to at least the most that a blob strays.
 
-**The unsafe choice is also slow in a crowd with ordinary dropouts.** Take 100,000 scattered blobs
-about 10 apart, with 5% lost in each frame, a `base_distance` of 2.5 and a `stray_speed` of 20. Two
-frames took 0.3 s with a `max_distance` of 22.5, and 4 s with 1,000. Another run went from 1 s to 7 s.
+**The unsafe choice is also slow in a crowd with ordinary dropouts.** It has taken two frames of
+100,000 blobs from 1 s to 7 s. With scattered blobs about 10 apart, 5% lost in each frame, a
+`base_distance` of 2.5 and a `stray_speed` of 20, they took 0.3 s at a `max_distance` of 22.5, and 4
+s at 1,000.
 
 ## Choosing the next track's number
 Identifiers count from 1 unless you call `set_next_id`. To carry on after a restart, save `next_id`
@@ -239,8 +241,8 @@ point. On one core, bench/main.stet took about 1 µs a frame for 10 blobs, 0.25 
 A long gap between frames takes no more work than a short one, though limits that have grown can put
 more pairs in reach. Unequal limits cost little, whichever way the blobs are lined up. With some
 limits 16 million times others, three frames of 100,000 blobs in a tube took under 50 ms, upright or
-on its side. With limits of up to 30 very different sizes, a frame took up to five times as long as
-with equal ones.
+on its side. With limits of up to 30 very different sizes, a frame took up to about five times as
+long as with equal ones.
 
 **A frame can take far longer** if many tracks share their nearest point with another, as when a
 whole row is jolted by many spacings. Time then grows with the number of pairs times the number of
@@ -248,7 +250,8 @@ those tracks. With every pair in reach, a row of 2,000 took 0.13 s if it moved b
 moves by its whole length, time is cubic: 0.2 s for 500 blobs, 2 s for 1,000 and 16 s for 2,000.
 With two points in reach of each, a contrived row can still be quadratic: 0.2 s for 10,000 and 0.8 s
 for 20,000. Ordinary dropouts in a crowd are enough if `max_distance` is wide, as "When a wide
-`max_distance` is safe" describes. If you can't trust the input, limit the number of points in a frame.
+`max_distance` is safe" describes. If you can't trust the input, limit the number of points in a
+frame.
 
 ## What's proved
 For every call that returns, with a time or without:
@@ -307,8 +310,8 @@ point within a track's limit, at the right cost.
 - That a `max_distance` that dwarfs the scene still gives the pairing that "How it works" describes.
   The proof then lets misses and `stickiness` be priced by a smaller distance that spans the scene.
 - The advice on settings, which tests/advice.tests follows on drawn rows, belts and pinches. That
-  includes that `stickiness` keeps one identifier on a merged blob that's announced, jitters in place
-  and is seen in every frame.
+  includes that `stickiness` keeps one identifier on a merged blob that's announced, jitters in
+  place and is seen in every frame.
 - That a track never goes without a point that only it can reach.
 - The defaults, and which setting a `BadSetting` names.
 
