@@ -153,8 +153,8 @@ That advice has limits:
 
 **The unsafe choice is also slow in a crowd with ordinary dropouts.** It has taken two frames of
 100,000 blobs from 1 s to 7 s. With scattered blobs about 10 apart, 5% lost in each frame, a
-`base_distance` of 2.5 and a `stray_speed` of 20, they took 0.3 s at a `max_distance` of 22.5, and 4
-s at 1,000.
+`base_distance` of 2.5 and a `stray_speed` of 20, they took 0.3 s at a `max_distance` of 22.5, and
+4 s at 1,000.
 
 ## Choosing the next track's number
 Identifiers count from 1 unless you call `set_next_id`. To carry on after a restart, save `next_id`
