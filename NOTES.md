@@ -3,48 +3,37 @@
 ## Rules that must always hold
 1. A detection joins at most one track, and a track takes at most one detection in a frame.
 2. No track takes a point beyond its own limit, which is never more than `max_distance`, or after
-   going unseen for longer than `max_hidden_time`.
+   going unseen for longer than `max_hidden_time`. No `stickiness` changes that reach, or stops a
+   track that has no other point from taking one that only it can reach.
 3. The pairings in a frame have the lowest total cost of those that keep every track within its own
    limit, with `stickiness` counted, however long they take to find.
-4. An identifier is never reused. So a batch can't start at or below the highest identifier that the
-   tracker has given out, even at a number that was skipped.
+4. A track has one identifier from its announcement to its summary, and that's never reused. So a
+   batch can't start at or below the highest identifier that the tracker has given out, even at a
+   number that was skipped. Starting one changes nothing but the identifiers of later announcements.
 5. A track is announced only after enough hits in its recent frames.
 6. An announced track is reported in every frame until it has been hidden for too many frames or
    unseen for too long a time, and then it gets exactly one summary.
 7. A call that's refused changes nothing, the clock and the next track's number included.
-8. No `stickiness` lets a track take a point beyond its limit, or stops it taking one that no other
-   track can reach when it has no other.
-9. A `stickiness` of 0 changes no answer.
-10. Adding the same amount to every frame's time, within range, changes nothing but the times
-    reported.
-11. A frame without a time is never refused for its time, and a long gap takes no more work than a
-    short one.
-12. A track has one identifier, from its announcement to its summary.
-13. Setting the next track's number changes nothing but the identifiers of tracks announced later.
-14. Tracks with tiny limits don't make a frame much slower for the others, whichever way the blobs
-    are lined up.
-15. With settings chosen as README.md advises, and within the limits that it gives, a row, a belt
+8. Adding the same amount to every frame's time, within range, changes nothing but the times
+   reported. A frame without a time is never refused for its time.
+9. A long gap takes no more work than a short one. Tracks with tiny limits don't make a frame much
+   slower for the others, whichever way the blobs are lined up.
+10. With settings chosen as README.md advises, and within the limits that it gives, a row, a belt
     and a pinch keep their identifiers.
 
 ## Other rules
-- Identifiers count up in the order that tracks are announced, from 1 or from the number that was
-  set, and frames count from 0. `finish` resets neither. Each tracker counts for itself, and so does
-  a copy of one.
-- A number that was set and then replaced uses up nothing. Only an announcement does.
-- `finish` doesn't reset the clock either. It lets the next frame that's accepted have any time in
-  range, and if that frame has none, it's at the previous frame's time plus 1.
+- `finish` doesn't reset the clock. If the next frame has no time, it's at the previous frame's time
+  plus 1. A frame that's refused doesn't use up the chance to restart the clock.
 - Frames without a time count on past 4 × 10^18. No time can then be given until `finish`.
-- A tentative track is dropped without a summary, once it has missed more frames in a row than
-  `max_hidden_frames` or than `recent_frames - min_hits`, or is unseen for over `max_hidden_time`.
 - Times are subtracted and compared as whole numbers. Only a gap is rounded to a float, for motion
   and for a track's own limit, so one over 2^53 can be off by 1 part in 2^53.
-- A point exactly at a track's limit is within it. A miss costs just over what README.md gives, so a
-  track takes such a point rather than go without.
+- A point exactly at a track's limit is within it, up to a float's rounding: one that's within about
+  1 part in 10^16 of the limit can fall on either side. A miss costs just over what README.md gives,
+  so a track takes a point at its limit rather than go without.
 - A track's own limit holds however small it is. At 0, it only takes a point that's exactly at its
   predicted position.
-- Costs are rounded down to steps of 2^-56 of `max_distance` squared, or finer if that dwarfs the
-  scene. Pairs that cost under 2^24 steps are paired again in finer ones, so rounding only decides
-  near ties: about 1 part in 2^24 of the squared distances at stake.
+- Pairs that cost under 2^24 of README.md's rounding steps are paired again in finer ones, so
+  rounding only decides near ties: about 1 part in 2^24 of the squared distances at stake.
 - `stickiness` squared is rounded to the same steps, and works however large the limit is and
   whatever far blobs share the frame. Where the steps are finer, it counts for 2^56 of them at most,
   which is already more than any saving in distance.
