@@ -146,6 +146,24 @@ test "a summary comes once, and runs from the first detection to the last" {
   expect tracker.update([]).ended.is_empty() and tracker.finish().is_empty()
 }
 
+test "tracks that end in the same frame get their summaries oldest first" {
+  var tracker = Tracker.new(Settings { ..eager, smoothing: 0.0, max_hidden_frames: 1 })
+  still = Point { x: 50.0, y: 0.0 }
+  _ = tracker.update([Point.zero(), still])
+  _ = tracker.update([still, Point { x: 3.0, y: 4.0 }])
+  _ = tracker.update([still, Point { x: 6.0, y: 8.0 }])
+  hidden = tracker.update([])
+  expect hidden.number == 3 and hidden.pairs() == [(1, none), (2, none)]
+  expect hidden.tracks.map(track => track.position) == [Point { x: 9.0, y: 12.0 }, still]
+
+  ended = tracker.update([]).ended
+  expect ended.map(summary => (Int(summary.id), summary.history.path_length))
+    == [(1, 10.0), (2, 0.0)]
+  for history in ended.map(summary => summary.history) {
+    expect history.hits == 3 and history.first_frame == 0 and history.last_frame == 2
+  }
+}
+
 test "a blob that was never announced gets no summary" {
   var tracker = Tracker.new(usual)
   _ = tracker.update(on_line([0.0]))
@@ -178,6 +196,30 @@ test "a frame with a bad point is refused, and changes nothing" {
   points = [Point.zero(), each(Point { x: bad, y: 0.0 }, Point { x: 0.0, y: bad })]
   expect tracker.update(points) fails BadPoint { index: 1 }
   expect tracker == before
+}
+
+test "the first of several bad points is named, and the next frame is still the first" {
+  var tracker = Tracker.new(eager)
+  points = [Point.zero(), Point { x: F64.infinity(), y: 0.0 }, Point { x: 0.0, y: F64.nan() }]
+  expect tracker.update(points) fails BadPoint { index: 1 }
+  frame = tracker.update(on_line([0.0]))
+  expect frame.number == 0 and frame.time == 0
+  expect frame.pairs() == [(1, 0)] and frame.tracks[0].is_new
+}
+
+test "a copy of a tracker has its own tracks, and counts for itself" {
+  var original = Tracker.new(eager)
+  _ = original.update(on_line([0.0]))
+  var copied = copy original
+
+  frame = original.update(on_line([0.0, 50.0]))
+  expect frame.pairs() == [(1, 0), (2, 1)]
+  expect frame.tracks[1].is_new and frame.tracks[1].position.x == 50.0
+
+  copied_frame = copied.update(on_line([90.0]))
+  expect copied_frame.pairs() == [(1, none), (2, 0)]
+  expect copied_frame.tracks[1].is_new and copied_frame.tracks[1].position.x == 90.0
+  expect original.next_id == 3 and copied.next_id == 3
 }
 
 expect Tracker.new(Settings { max_distance: 0.0 }) fails :max_distance

@@ -107,6 +107,38 @@ test "a frame without a time is accepted even after the latest time" {
   expect tracker.update_at(each(latest, latest + 2), []) fails BadTime { .. }
 }
 
+test "a frame without a time moves the clock by just 1, which can give a wild velocity" {
+  var tracker = Tracker.new(eager)
+  _ = tracker.update_at(0, on_line([0.0]))
+  expect tracker.update(on_line([1.0])).time == 1
+
+  frame = tracker.update_at(33_000_000, on_line([2.0]))
+  expect pairs(frame) == [(1, none), (2, 0)] and frame.tracks[1].is_new
+  expect frame.tracks.map(track => track.position.x) == [33_000_000.0, 2.0]
+}
+
+test "an empty frame's time shuts out an earlier frame that's still on its way" {
+  var tracker = Tracker.new(eager)
+  _ = tracker.update_at(190, on_line([0.0]))
+  _ = tracker.update_at(200, [])
+  expect tracker.update_at(195, on_line([0.0])) fails BadTime { time: 195 }
+  expect pairs(tracker.update_at(201, on_line([0.0]))) == [(1, 0)]
+}
+
+test "one wildly late time shuts out the real ones until finishing" {
+  var tracker = Tracker.new(eager)
+  for time in [0, 1_000_000_000_000] { _ = tracker.update_at(time, on_line([0.0])) }
+  for time in [20, 30] {
+    expect tracker.update_at(time, on_line([0.0])) fails BadTime(bad) and bad.time == time
+  }
+
+  ended = tracker.finish()
+  expect ended.map(summary => Int(summary.id)) == [1]
+  expect ended[0].history.hits == 2 and ended[0].history.last_time == 1_000_000_000_000
+  frame = tracker.update_at(40, on_line([0.0]))
+  expect frame.number == 2 and pairs(frame) == [(2, 0)] and frame.tracks[0].is_new
+}
+
 test "hits and misses are counted in frames, however far apart" {
   settings = Settings { ..eager, min_hits: 2, recent_frames: 2, max_hidden_frames: 1 }
   frames = play(settings, [(0, [0.0]), (latest / 2, [0.0]), (latest - 1, []), (latest, [])])
@@ -172,6 +204,31 @@ test "taps on two nearby keys of a panel that's silent while idle are separate t
 
   frames = play(Settings { ..brief, min_hits: 3 }, taps)
   for tap in 0..100 { expect pairs(frames[3 * tap + 2]) == [(tap + 1, 0)] }
+}
+
+// A blob is still until time 190, and moves by 8 in each frame from time 100,190. It returns the
+// frames after the pause.
+fn after_long_pause(max_hidden_time: Int?) -> List<Frame> {
+  still = List<(Int, List<F64>)>.filled_by(20, at => (10 * at, [0.0]))
+  moving = List<(Int, List<F64>)>.filled_by(10, at => (100_190 + 10 * at, [8.0 * F64(at)]))
+  play(Settings { max_distance: 15.0, max_hidden_time }, still + moving)[20..]
+}
+
+test "a track that lives through a long pause is slow to learn a new velocity" {
+  frames = after_long_pause(none)
+  for frame in frames[..6] { expect pairs(frame) == [(1, 0)] }
+  for frame in frames[6..8] { expect pairs(frame) == [(1, none)] }
+  for frame in frames[8..] { expect pairs(frame) == [(1, none), (2, 0)] }
+  expect frames[8].tracks[1].is_new and frames[8].tracks[1].position.x == 64.0
+}
+
+test "max_hidden_time ends a track in a long pause, and a new one follows the blob" {
+  frames = after_long_pause(100)
+  expect frames[0].time == 100_190 and ended_ids(frames[0]) == [1]
+  expect frames[0].ended[0].history.hits == 20 and frames[0].ended[0].history.last_time == 190
+  for frame in frames[..2] { expect frame.tracks.is_empty() }
+  for frame in frames[2..] { expect pairs(frame) == [(2, 0)] }
+  expect frames[2].tracks[0].is_new and frames[2].tracks[0].position.x == 16.0
 }
 
 const growing = Settings { ..eager, base_distance: 2.0, stray_speed: 0.5 }
