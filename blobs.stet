@@ -6,6 +6,8 @@
 
 pub module
 
+part src/specs/blobs
+
 import ./src/blob { Blob, max_set_id }
 import ./src/history
 import ./src/lifecycle {
@@ -168,10 +170,48 @@ pub fn Tracker.update_at(edit self, time: Int, points: [Point]) -> Frame fails B
   @take_frame(time, points)
 }
 
+// Ends every track, as at the end of a recording, and returns the summaries of those that were
+// announced. The tracker can be used again, and carries on numbering its frames and its tracks.
+// Its next frame can have any time, since a camera's clock may restart.
+pub fn Tracker.finish(edit self) -> List<Summary> {
+  claim @blobs.is_empty() and has_no_repeats(result)
+  claim every id: Id { summarizes(result, id) == (old self).has(id) }
+  claim are_summaries_of(result, old @blobs)
+  claim @frame_count == old @frame_count and @next_id == old @next_id and @last_id == old @last_id
+  claim @last_time == old @last_time and not @is_running
+
+  ended = @blobs.filter_map(summary_of)
+  @blobs.clear()
+  @is_running = false
+  ended
+}
+
+// Sets the identifier of the next track to be announced, and later ones count up from it. It's from
+// 1 to 4e18, and has to be higher than any that has been given out, so that none is used again.
+// Until a track is announced, another call replaces it.
+pub fn Tracker.set_next_id(edit self, id: Int) fails BadId {
+  // The limit is written out again here, so that a slip in `max_set_id` would show.
+  claim succeeds == (1 <= id <= 4_000_000_000_000_000_000 and id > old @last_id)
+  claim if fails { identical(self, old self) }
+  claim if fails BadId(bad) { bad.id == id }
+  claim if succeeds {
+    @next_id == id and identical(self, Tracker { ..old self, next_id: @next_id })
+  }
+
+  // Counting up from here never reaches a track that's in view or has ended.
+  claim every used: Id {
+    if (old self).has(used) or (old self).has_ended(used) { used < @next_id }
+  }
+
+  if not (@last_id < id <= max_set_id) { fail BadId { id } }
+  @next_id = id
+}
+
 fn check_points(points: [Point]) fails BadPoint {
   if points.find_where(each => not point.is_finite(each)) is some(index) { fail BadPoint { index } }
 }
 
+// Moves the tracks on by a frame that has been accepted, and reports them.
 fn Tracker.take_frame(edit self, time: Time, points: [Point]) -> Frame {
   proved require point.are_finite(points)
   proved require if @is_running and @last_time is some(last) { time > last }
@@ -213,43 +253,6 @@ fn Tracker.take_frame(edit self, time: Time, points: [Point]) -> Frame {
   frame
 }
 
-// Ends every track, as at the end of a recording, and returns the summaries of those that were
-// announced. The tracker can be used again, and carries on numbering its frames and its tracks.
-// Its next frame can have any time, since a camera's clock may restart.
-pub fn Tracker.finish(edit self) -> List<Summary> {
-  claim @blobs.is_empty() and has_no_repeats(result)
-  claim every id: Id { summarizes(result, id) == (old self).has(id) }
-  claim are_summaries_of(result, old @blobs)
-  claim @frame_count == old @frame_count and @next_id == old @next_id and @last_id == old @last_id
-  claim @last_time == old @last_time and not @is_running
-
-  ended = @blobs.filter_map(summary_of)
-  @blobs.clear()
-  @is_running = false
-  ended
-}
-
-// Sets the identifier of the next track to be announced, and later ones count up from it. It's from
-// 1 to 4e18, and has to be higher than any that has been given out, so that none is used again.
-// Until a track is announced, another call replaces it.
-pub fn Tracker.set_next_id(edit self, id: Int) fails BadId {
-  // The limit is written out again here, so that a slip in `max_set_id` would show.
-  claim succeeds == (1 <= id <= 4_000_000_000_000_000_000 and id > old @last_id)
-  claim if fails { identical(self, old self) }
-  claim if fails BadId(bad) { bad.id == id }
-  claim if succeeds {
-    @next_id == id and identical(self, Tracker { ..old self, next_id: @next_id })
-  }
-
-  // Counting up from here never reaches a track that's in view or has ended.
-  claim every used: Id {
-    if (old self).has(used) or (old self).has_ended(used) { used < @next_id }
-  }
-
-  if not (@last_id < id <= max_set_id) { fail BadId { id } }
-  @next_id = id
-}
-
 fn track_of(blob: Blob, first_new_id: Id) -> Track? {
   id = try blob.id
   Track {
@@ -263,186 +266,3 @@ fn track_of(blob: Blob, first_new_id: Id) -> Track? {
 }
 
 fn summary_of(blob: Blob) -> Summary? { Summary { id: try blob.id, history: blob.history } }
-
-// All of the rules of a frame that's accepted, and that takes a tracker from `was` to `next`.
-spec fn is_next_frame(frame: Frame, was: Tracker, next: Tracker, points: [Point]) -> Bool {
-  frame.number == was.frame_count
-    and next.frame_count == frame.number + 1
-    and next.last_time == frame.time
-    and next.is_running
-    and are_all_apart(frame.tracks)
-    and reuses_no_id(frame, was, next)
-    and uses_up_just_its_ids(frame, was, next)
-    and keeps_to_settings(frame, was, points)
-    and loses_no_track(frame, was)
-    and ends_just_when_due(frame, was, next)
-    and moves_every_blob(frame, was, next, points)
-    and are_reports_of(frame.tracks, next.blobs, was.next_id)
-}
-
-// No detection joins two tracks, and no track is reported twice, so none takes two detections.
-spec fn are_all_apart(tracks: [Track]) -> Bool {
-  every j in 0..tracks.size {
-    every i in 0..j { are_apart(tracks[i], tracks[j]) }
-  }
-}
-
-// A new track's identifier has never been given out. Any other track was there before.
-spec fn reuses_no_id(frame: Frame, was: Tracker, next: Tracker) -> Bool {
-  every track in frame.tracks {
-    track.id <= next.last_id < next.next_id
-      and if track.is_new { track.id >= was.next_id > was.last_id } else { was.has(track.id) }
-  }
-}
-
-// Only an announcement uses up a number, so one that was set waits for it, and can be replaced.
-spec fn uses_up_just_its_ids(frame: Frame, was: Tracker, next: Tracker) -> Bool {
-  if every track in frame.tracks { not track.is_new } {
-    next.next_id == was.next_id and next.last_id == was.last_id
-  } else {
-    next.next_id == next.last_id + 1
-      and any track in frame.tracks { track.is_new and track.id == next.last_id }
-  }
-}
-
-// Each track keeps to the limits of distance and time, and was only announced after enough recent
-// hits.
-spec fn keeps_to_settings(frame: Frame, was: Tracker, points: [Point]) -> Bool {
-  every track in frame.tracks {
-    starts_here(track, points, was.settings) or any before in was.blobs {
-      follows(track, before, points, tick_of(frame, was), was.settings)
-    }
-  }
-}
-
-// An announced track is either reported again or gets a summary.
-spec fn loses_no_track(frame: Frame, was: Tracker) -> Bool {
-  every before in was.blobs {
-    if before.id is some(id) {
-      (any track in frame.tracks { track.id == id }) or summarizes(frame.ended, id)
-    }
-  }
-}
-
-// A track is reported until it has been hidden for too long, and then it gets one summary.
-spec fn ends_just_when_due(frame: Frame, was: Tracker, next: Tracker) -> Bool {
-  max_hidden = was.settings.max_hidden_frames
-  (every track in frame.tracks { next.has(track.id) and track.hidden_frames <= max_hidden })
-    and has_no_repeats(frame.ended)
-    and every summary in frame.ended {
-      not next.has(summary.id) and any before in was.blobs {
-        before.id == summary.id
-          and (before.hidden_frames >= max_hidden or not before.is_recent(frame.time, was.settings))
-      }
-    }
-}
-
-// The blobs that have gone unseen for too long end first, as they were. Every other one, tentative
-// or not, is moved on by the cheapest pairing, and then dropped or announced as soon as that's due.
-spec fn moves_every_blob(frame: Frame, was: Tracker, next: Tracker, points: [Point]) -> Bool {
-  given = Input { now: tick_of(frame, was), points, settings: was.settings }
-  expired = overdue(was.blobs, frame.time, was.settings)
-  rest = recent(was.blobs, frame.time, was.settings)
-  any moved: List<Blob> {
-    is_moved_on(moved, rest, given)
-      and is_paired_cheapest(moved, rest, given)
-      and are_announced(
-        next.blobs,
-        staying(moved, was.settings),
-        was.next_id,
-        next.next_id,
-        was.settings,
-      )
-      and are_summaries_of(frame.ended, expired + leaving(moved, was.settings))
-  }
-}
-
-spec fn tick_of(frame: Frame, was: Tracker) -> Tick {
-  elapsed = if was.last_time is some(last) { frame.time - last } else { 0 }
-  Tick { frame: frame.number, time: frame.time, elapsed }
-}
-
-// Whether the next frame can be given this time. The number is written out again here, so that a
-// slip in `max_time` would show.
-pub spec fn Tracker.accepts_time(self, time: Int) -> Bool {
-  0 <= time <= 4_000_000_000_000_000_000
-    and if @is_running and @last_time is some(last) { time > last }
-}
-
-// Whether a track with this identifier has been announced, and hasn't ended.
-pub spec fn Tracker.has(self, id: Id) -> Bool { has_id(@blobs, id) }
-
-// Whether this identifier's track has ended, or the numbering has skipped it for good.
-pub spec fn Tracker.has_ended(self, id: Id) -> Bool { id <= @last_id and not @has(id) }
-
-spec fn summarizes(summaries: [Summary], id: Id) -> Bool {
-  any summary in summaries { summary.id == id }
-}
-
-spec fn announced(blobs: [Blob]) -> [Blob] { blobs.filter(blob => blob.id is not none) }
-
-// There's a summary for each blob that was announced, in the same order.
-spec fn are_summaries_of(summaries: [Summary], blobs: [Blob]) -> Bool {
-  summaries.size == announced(blobs).size and every at, blob in announced(blobs) {
-    blob.id == summaries[at].id and identical(summaries[at].history, blob.history)
-  }
-}
-
-// There's a track for each blob that's announced, in the same order.
-spec fn are_reports_of(tracks: [Track], blobs: [Blob], first_new_id: Id) -> Bool {
-  tracks.size == announced(blobs).size
-    and every at, blob in announced(blobs) { is_report_of(tracks[at], blob, first_new_id) }
-}
-
-spec fn is_report_of(track: Track, blob: Blob, first_new_id: Id) -> Bool {
-  blob.id == track.id
-    and track.is_new == (track.id >= first_new_id)
-    and track.detection == blob.detection
-    and track.hidden_frames == blob.hidden_frames
-    and identical(track.position, blob.motion.position)
-    and identical(track.velocity, blob.motion.velocity)
-}
-
-spec fn has_no_repeats(summaries: [Summary]) -> Bool {
-  every j in 0..summaries.size {
-    every i in 0..j { summaries[i].id != summaries[j].id }
-  }
-}
-
-spec fn are_apart(a: Track, b: Track) -> Bool {
-  a.id != b.id and (a.detection is none or a.detection != b.detection)
-}
-
-// The track was announced at its first detection, which the settings allow.
-spec fn starts_here(track: Track, points: [Point], settings: Settings) -> Bool {
-  track.is_new
-    and settings.min_hits <= 1
-    and track.detection is some(index)
-    and index < points.size
-    and identical(track.position, points[index])
-}
-
-// The track carries on from `before`, which was seen recently enough, and any point that it took is
-// within its own limit. If it's new, this hit and the earlier ones in the
-// window add up to enough.
-spec fn follows(
-  track: Track,
-  before: Blob,
-  points: [Point],
-  now: Tick,
-  settings: Settings,
-) -> Bool {
-  (if track.detection is some(index) {
-    index < points.size and before.can_reach(points[index], now, settings)
-  })
-    and before.is_recent(now.time, settings)
-    and if track.is_new {
-      before.id is none
-        and track.detection is not none
-        and before.hits_in_window(now.frame, settings).size + 1 >= settings.min_hits
-    } else {
-      before.id == track.id
-        and track.hidden_frames
-          == if track.detection is none { before.hidden_frames + 1 } else { 0 }
-    }
-}
