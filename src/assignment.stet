@@ -8,7 +8,7 @@
 //
 // The search isn't proved. Its answer is checked on every call, and the check is proved.
 
-part assignment_check
+part assignment_check, specs/assignment
 
 // Costs are whole numbers so that comparisons are exact. The limit leaves room to add a few.
 pub type Cost = Int where 0 <= it <= 1 << 58

@@ -111,13 +111,3 @@ fn same_offer(row: Row, finer: Offer) -> Offer {
   row.offers.first_where(offer => offer.column == finer.column)
     else panic("a finer row only offers what its row did")
 }
-
-spec fn has_two_close_offers(rows: [Row]) -> Bool {
-  any i, row in rows {
-    any a in row.offers {
-      a.cost < close_cost and any j, other in rows {
-        any b in other.offers { b.cost < close_cost and (i != j or a != b) }
-      }
-    }
-  }
-}

@@ -3,10 +3,10 @@
 // The points are cut into upright strips, each at most a given width and sorted by y. Unlike a
 // grid, that needs no arithmetic that could overflow for points that are far apart.
 
-part nearby_proofs
+part specs/nearby
 
-import ./float_order { squares_keep_order }
 import ./point { Limit, Point, are_finite, is_within, squared_distance, squared_gap }
+import ./specs/float_order { squares_keep_order }
 
 // `index` is the point's position in the list that was given.
 data Entry { point: Point, index: Size }
@@ -159,14 +159,4 @@ fn is_far_below(value: F64, center: F64, limit: Limit) -> Bool {
 fn is_far_above(value: F64, center: F64, limit: Limit) -> Bool {
   gap = center - value
   gap < 0.0 and gap * gap > limit * limit
-}
-
-pub spec fn is_neighbor(neighbor: Neighbor, center: Point, points: [Point], limit: F64) -> Bool {
-  neighbor.index < points.size
-    and is_within(center, points[neighbor.index], limit)
-    and identical(neighbor.squared, squared_gap(center, points[neighbor.index]))
-}
-
-pub spec fn has_index(found: [Neighbor], index: Size) -> Bool {
-  any neighbor in found { neighbor.index == index }
 }

@@ -1,15 +1,15 @@
 // Decides which detection each track takes in one frame.
 
-part close_pairs, pairing_proofs
+part close_pairs, specs/pairing
 
 import ./assignment { Cost, Offer, Row }
 import ./bounds
-import ./float_order { products_keep_order, squares_keep_order }
 import ./nearby { Nearby, Neighbor, has_index }
 import ./point {
   Limit, Point, are_finite, is_within, is_within_own, is_within_tiny, least_limit, squared_distance,
   squared_gap,
 }
+import ./specs/float_order { products_keep_order, squares_keep_order }
 
 // The solver's costs are whole numbers, and this is the cost of a pairing at the distance limit.
 const full_cost = 1 << 56

@@ -1,6 +1,16 @@
-// Says how the strips are laid out, and why a search can skip the points that it does.
+// Says what a search finds, how the strips are laid out, and why it can skip the points it does.
 
 part of nearby
+
+pub spec fn is_neighbor(neighbor: Neighbor, center: Point, points: [Point], limit: F64) -> Bool {
+  neighbor.index < points.size
+    and is_within(center, points[neighbor.index], limit)
+    and identical(neighbor.squared, squared_gap(center, points[neighbor.index]))
+}
+
+pub spec fn has_index(found: [Neighbor], index: Size) -> Bool {
+  any neighbor in found { neighbor.index == index }
+}
 
 spec fn lists_each_point(entries: [Entry], points: [Point]) -> Bool {
   are_finite(points)

@@ -198,3 +198,13 @@ proof fn costs_agree(
     )
   }
 }
+
+spec fn has_two_close_offers(rows: [Row]) -> Bool {
+  any i, row in rows {
+    any a in row.offers {
+      a.cost < close_cost and any j, other in rows {
+        any b in other.offers { b.cost < close_cost and (i != j or a != b) }
+      }
+    }
+  }
+}
