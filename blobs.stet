@@ -11,8 +11,8 @@ part src/specs/blobs
 import ./src/blob { Blob, max_set_id }
 import ./src/history
 import ./src/lifecycle {
-  Input, are_announced, has_distinct_ids, has_id, is_moved_on, is_paired_cheapest, leaving, overdue,
-  recent, staying,
+  Input, are_announced, expiring, has_distinct_ids, has_id, is_moved_on, is_paired_cheapest,
+  leaving, staying, unexpired,
 }
 import ./src/point
 import ./src/settings

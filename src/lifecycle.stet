@@ -13,8 +13,8 @@ pub data Input { now: Tick, points: [Point], settings: Settings }
 
 // Removes the blobs that have gone unseen for too long by `time`, and returns them.
 pub fn expire(edit blobs: List<Blob>, time: Time, settings: Settings) -> List<Blob> {
-  claim identical(blobs, recent(old blobs, time, settings))
-  claim identical(result, overdue(old blobs, time, settings))
+  claim identical(blobs, unexpired(old blobs, time, settings))
+  claim identical(result, expiring(old blobs, time, settings))
 
   most = settings.max_hidden_time else return []
   expired = blobs.filter(blob => blob.unseen_for(time) > most)

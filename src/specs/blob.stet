@@ -86,7 +86,7 @@ pub spec fn Blob.may_stay(self, settings: Settings) -> Bool {
 }
 
 // Its last detection isn't more than `max_hidden_time` before `time`.
-pub spec fn Blob.is_recent(self, time: Time, settings: Settings) -> Bool {
+pub spec fn Blob.is_unexpired(self, time: Time, settings: Settings) -> Bool {
   if settings.max_hidden_time is some(most) { time <= @history.last_time + most }
 }
 

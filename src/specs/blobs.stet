@@ -70,7 +70,8 @@ spec fn ends_just_when_due(frame: Frame, was: Tracker, next: Tracker) -> Bool {
     and every summary in frame.ended {
       not next.has(summary.id) and any before in was.blobs {
         before.id == summary.id
-          and (before.hidden_frames >= max_hidden or not before.is_recent(frame.time, was.settings))
+          and (before.hidden_frames >= max_hidden
+            or not before.is_unexpired(frame.time, was.settings))
       }
     }
 }
@@ -79,8 +80,8 @@ spec fn ends_just_when_due(frame: Frame, was: Tracker, next: Tracker) -> Bool {
 // or not, is moved on by the cheapest pairing, and then dropped or announced as soon as that's due.
 spec fn moves_every_blob(frame: Frame, was: Tracker, next: Tracker, points: [Point]) -> Bool {
   given = Input { now: tick_of(frame, was), points, settings: was.settings }
-  expired = overdue(was.blobs, frame.time, was.settings)
-  rest = recent(was.blobs, frame.time, was.settings)
+  expired = expiring(was.blobs, frame.time, was.settings)
+  rest = unexpired(was.blobs, frame.time, was.settings)
   any moved: List<Blob> {
     is_moved_on(moved, rest, given)
       and is_paired_cheapest(moved, rest, given)
@@ -160,7 +161,7 @@ spec fn starts_here(track: Track, points: [Point], settings: Settings) -> Bool {
     and identical(track.position, points[index])
 }
 
-// The track carries on from `before`, which was seen recently enough, and any point that it took is
+// The track carries on from `before`, which hadn't expired, and any point that it took is
 // within its own limit. If it's new, this hit and the earlier ones in the
 // window add up to enough.
 spec fn follows(
@@ -173,7 +174,7 @@ spec fn follows(
   (if track.detection is some(index) {
     index < points.size and before.can_reach(points[index], now, settings)
   })
-    and before.is_recent(now.time, settings)
+    and before.is_unexpired(now.time, settings)
     and if track.is_new {
       before.id is none
         and track.detection is not none

@@ -64,14 +64,16 @@ spec fn expected(blobs: [Blob], now: Tick, settings: Settings) -> [Prediction] {
   })
 }
 
-pub spec fn recent(blobs: [Blob], time: Time, settings: Settings) -> [Blob] {
-  blobs.filter(blob => blob.is_recent(time, settings))
+// These two divide the blobs by `max_hidden_time`, before the pairing.
+pub spec fn unexpired(blobs: [Blob], time: Time, settings: Settings) -> [Blob] {
+  blobs.filter(blob => blob.is_unexpired(time, settings))
 }
 
-pub spec fn overdue(blobs: [Blob], time: Time, settings: Settings) -> [Blob] {
-  blobs.filter(blob => not blob.is_recent(time, settings))
+pub spec fn expiring(blobs: [Blob], time: Time, settings: Settings) -> [Blob] {
+  blobs.filter(blob => not blob.is_unexpired(time, settings))
 }
 
+// These two divide them by the frames that they've missed, after it.
 pub spec fn staying(blobs: [Blob], settings: Settings) -> [Blob] {
   blobs.filter(blob => blob.may_stay(settings))
 }
