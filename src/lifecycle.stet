@@ -27,44 +27,36 @@ pub fn step(edit blobs: List<Blob>, edit next_id: Id, input: Input) -> List<Blob
   proved require are_finite(input.points)
   proved require has_distinct_ids(blobs, next_id)
   proved require every blob in blobs { blob.has_hits_before(input.now.frame) }
-  claim has_distinct_ids(blobs, next_id) and next_id >= old next_id
-  claim if next_id > old next_id { has_id(blobs, next_id - 1) }
-  claim every blob in blobs { blob.has_hits_before(input.now.frame + 1) }
-  claim has_distinct_detections(blobs)
-  claim every blob in blobs {
-    if blob.id is some(id) and id < old next_id { has_id(old blobs, id) }
-  }
 
-  // Each blob has just been born, or carries on from one that was there.
-  claim every blob in blobs {
-    (is_newborn(blob, input) and is_named_fairly(blob, none, old next_id, input.settings))
-      or any before in old blobs {
-        continues(blob, before, input)
-          and is_named_fairly(blob, before.id, old next_id, input.settings)
-      }
-  }
-
-  // An announced blob either stays, or is returned because it has been hidden for too long.
-  spec max_hidden = input.settings.max_hidden_frames
-  claim every blob in blobs { blob.may_stay(input.settings) }
-  claim every before in old blobs {
-    if before.id is some(id) { has_id(blobs, id) or has_id(result, id) }
-  }
-
-  claim has_distinct_ids(result, old next_id)
-  claim every blob in result {
-    if blob.id is some(id) {
-      not has_id(blobs, id)
-        and blob.hidden_frames > max_hidden
-        and any before in old blobs { before.id == id and continues(blob, before, input) }
-    }
-  }
-
+  // This is all that a step does.
   claim any moved: List<Blob> {
     is_moved_on(moved, old blobs, input)
       and is_paired_cheapest(moved, old blobs, input)
       and are_announced(blobs, staying(moved, input.settings), old next_id, next_id, input.settings)
       and identical(result, leaving(moved, input.settings))
+  }
+
+  // The rest are only steps in the tracker's proof, which can't find them from the claim above.
+  // These two keep the claims on Tracker true.
+  claim has_distinct_ids(blobs, next_id) and next_id >= old next_id
+  claim every blob in blobs { blob.has_hits_before(input.now.frame + 1) }
+
+  // This is for `are_all_apart`.
+  claim has_distinct_detections(blobs)
+
+  // This is for `uses_up_just_its_ids`.
+  claim if next_id > old next_id { has_id(blobs, next_id - 1) }
+
+  // This is for `reuses_no_id` and `keeps_to_settings`.
+  claim every blob in blobs { is_traceable(blob, old blobs, old next_id, input) }
+
+  // This is for `ends_just_when_due`.
+  claim every blob in result {
+    if blob.id is some(id) {
+      not has_id(blobs, id) and any before in old blobs {
+        before.id == id and before.hidden_frames >= input.settings.max_hidden_frames
+      }
+    }
   }
 
   predictions = blobs.map(blob => prediction_of(blob, input.now, input.settings))
@@ -110,7 +102,10 @@ fn advance(edit blobs: [Blob], picks: [Size?], input: Input) {
 
   proved require every blob in blobs { blob.has_hits_before(input.now.frame) }
   claim every blob in blobs { blob.has_hits_before(input.now.frame + 1) }
-  claim every at, blob in blobs { continues(blob, (old blobs)[at], input) }
+  claim every at, blob in blobs {
+    blob.continues((old blobs)[at], input.now, input.points, input.settings)
+  }
+
   claim every at, blob in blobs {
     blob.id == (old blobs)[at].id and blob.detection == picks[at]
   }
@@ -130,7 +125,10 @@ fn start(edit blobs: List<Blob>, picks: [Size?], input: Input) {
   proved require picks == blobs.map(blob => blob.detection) and has_distinct_detections(blobs)
   claim has_distinct_detections(blobs)
   claim blobs.size >= count and every at in 0..count { identical(blobs[at], (old blobs)[at]) }
-  claim every at in count..blobs.size { blobs[at].id is none and is_newborn(blobs[at], input) }
+  claim every at in count..blobs.size {
+    blobs[at].id is none and blobs[at].is_newborn(input.now, input.points, input.settings)
+  }
+
   claim every index in 0..input.points.size { has_detection(blobs, index) }
 
   var is_taken = List.filled(input.points.size, false)

@@ -43,14 +43,45 @@ spec fn uses_up_just_its_ids(frame: Frame, was: Tracker, next: Tracker) -> Bool 
   }
 }
 
-// Each track keeps to the limits of distance and time, and was only announced after enough recent
-// hits.
+// Rules 2 and 5: a track kept to the limits of distance and time, and was only announced after
+// enough recent hits. Unless one hit is enough, it was a blob before this frame.
 spec fn keeps_to_settings(frame: Frame, was: Tracker, points: [Point]) -> Bool {
   every track in frame.tracks {
-    starts_here(track, points, was.settings) or any before in was.blobs {
-      follows(track, before, points, tick_of(frame, was), was.settings)
+    is_announced_at_once(track, points, was.settings) or any before in was.blobs {
+      keeps_to_limits(track, before, points, tick_of(frame, was), was.settings)
+        and keeps_or_earns_id(track, before, frame.number, was.settings)
     }
   }
+}
+
+spec fn is_announced_at_once(track: Track, points: [Point], settings: Settings) -> Bool {
+  track.is_new
+    and settings.min_hits <= 1
+    and track.detection is some(index)
+    and index < points.size
+    and identical(track.position, points[index])
+}
+
+// The blob hadn't expired, and any point that it took is within its own limit.
+spec fn keeps_to_limits(
+  track: Track,
+  before: Blob,
+  points: [Point],
+  now: Tick,
+  settings: Settings,
+) -> Bool {
+  before.is_unexpired(now.time, settings)
+    and if track.detection is some(index) {
+      index < points.size and before.can_reach(points[index], now, settings)
+    }
+}
+
+// The blob had this identifier, or else this hit and its earlier ones in the window are enough.
+spec fn keeps_or_earns_id(track: Track, before: Blob, frame: Size, settings: Settings) -> Bool {
+  if not track.is_new { return before.id == track.id }
+  before.id is none
+    and track.detection is not none
+    and before.hits_in_window(frame, settings).size + 1 >= settings.min_hits
 }
 
 // An announced track is either reported again or gets a summary.
@@ -150,38 +181,4 @@ spec fn has_no_repeats(summaries: [Summary]) -> Bool {
 
 spec fn are_apart(a: Track, b: Track) -> Bool {
   a.id != b.id and (a.detection is none or a.detection != b.detection)
-}
-
-// The track was announced at its first detection, which the settings allow.
-spec fn starts_here(track: Track, points: [Point], settings: Settings) -> Bool {
-  track.is_new
-    and settings.min_hits <= 1
-    and track.detection is some(index)
-    and index < points.size
-    and identical(track.position, points[index])
-}
-
-// The track carries on from `before`, which hadn't expired, and any point that it took is
-// within its own limit. If it's new, this hit and the earlier ones in the
-// window add up to enough.
-spec fn follows(
-  track: Track,
-  before: Blob,
-  points: [Point],
-  now: Tick,
-  settings: Settings,
-) -> Bool {
-  (if track.detection is some(index) {
-    index < points.size and before.can_reach(points[index], now, settings)
-  })
-    and before.is_unexpired(now.time, settings)
-    and if track.is_new {
-      before.id is none
-        and track.detection is not none
-        and before.hits_in_window(now.frame, settings).size + 1 >= settings.min_hits
-    } else {
-      before.id == track.id
-        and track.hidden_frames
-          == if track.detection is none { before.hidden_frames + 1 } else { 0 }
-    }
 }

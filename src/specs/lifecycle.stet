@@ -33,10 +33,11 @@ spec fn has_detection(blobs: [Blob], index: Size) -> Bool {
 pub spec fn is_moved_on(moved: [Blob], before: [Blob], input: Input) -> Bool {
   moved.size >= before.size
     and (every at in 0..before.size {
-      moved[at].id == before[at].id and continues(moved[at], before[at], input)
+      moved[at].id == before[at].id
+        and moved[at].continues(before[at], input.now, input.points, input.settings)
     })
     and (every at in before.size..moved.size {
-      moved[at].id is none and is_newborn(moved[at], input)
+      moved[at].id is none and moved[at].is_newborn(input.now, input.points, input.settings)
     })
     and (every index in 0..input.points.size { has_detection(moved, index) })
     and has_distinct_detections(moved)
@@ -101,22 +102,16 @@ spec fn earned_ids(blobs: [Blob], settings: Settings) -> Int {
   blobs.count(blob => blob.has_earned_id(settings))
 }
 
-pub spec fn continues(blob: Blob, before: Blob, input: Input) -> Bool {
-  blob.continues(before, input.now, input.points, input.settings)
-}
-
-pub spec fn is_newborn(blob: Blob, input: Input) -> Bool {
-  blob.is_newborn(input.now, input.points, input.settings)
-}
-
-// A blob keeps the identifier that it had. If it had none, it gets a new one just if it was
-// detected in this frame and has enough hits.
-pub spec fn is_named_fairly(blob: Blob, had: Id?, first_new_id: Id, settings: Settings) -> Bool {
-  if had is not none {
-    blob.id == had
-  } else if blob.detection is not none and blob.recent_hits.size >= settings.min_hits {
-    blob.id is some(id) and id >= first_new_id
-  } else {
-    blob.id is none
-  }
+// A step in a proof, and not a rule. It follows one announced blob back through all of the stages
+// above, to its birth in this frame or to the earlier blob that it was.
+pub spec fn is_traceable(blob: Blob, earlier: [Blob], first_new_id: Id, input: Input) -> Bool {
+  id = blob.id else return true
+  is_new = id >= first_new_id
+  has_enough_hits = blob.detection is not none and blob.recent_hits.size >= input.settings.min_hits
+  (if is_new { has_enough_hits })
+    and ((is_new and blob.is_newborn(input.now, input.points, input.settings))
+      or any before in earlier {
+        blob.continues(before, input.now, input.points, input.settings)
+          and if is_new { before.id is none } else { before.id == id }
+      })
 }
