@@ -89,11 +89,13 @@ pub type Tracker {
   blobs: List<Blob> = [],
 }
   claim @settings.is_in_range() and has_distinct_ids(@blobs, @next_id)
+  // No identifier in use is higher than `last_id`, which `set_next_id` relies on.
   claim 0 <= @last_id < @next_id and every blob in @blobs {
     if blob.id is some(id) { id <= @last_id }
   }
   // No frame is counted twice among a blob's hits.
   claim every blob in @blobs { blob.has_hits_before(@frame_count) }
+  // No blob is kept once it has missed too many frames.
   claim every blob in @blobs { blob.may_stay(@settings) }
   // No track lives through a restart of the clock, so time never runs backward for one.
   claim every blob in @blobs {
@@ -101,6 +103,7 @@ pub type Tracker {
       and @last_time is some(time)
       and blob.history.first_time <= blob.history.last_time <= time
   }
+  // The counts never go back, and the settings never change.
   claim every pub method {
     @last_id >= old @last_id
       and @frame_count >= old @frame_count
@@ -243,6 +246,8 @@ fn Tracker.take_frame(edit self, time: Time, points: [Point]) -> Frame {
   prove every summary in ended { not @has(summary.id) }
   prove are_reports_of(tracks, @blobs, first_new_id)
   frame = Frame { number: now.frame, time, tracks, ended }
+
+  // Each rule of `is_next_frame` is a step, so that a failed proof names the one at fault.
   prove are_all_apart(frame.tracks)
   prove reuses_no_id(frame, old self, self)
   prove uses_up_just_its_ids(frame, old self, self)

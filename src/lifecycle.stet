@@ -1,4 +1,7 @@
 // Takes a tracker's blobs from one frame to the next.
+//
+// The claims here say what each stage does, and are steps in the proof of the tracker's own. The
+// rules that a user relies on are in specs/blobs.stet.
 
 part specs/lifecycle
 

@@ -1,4 +1,5 @@
-// Says what may happen to one blob in a frame.
+// Says exactly what happens to one blob in a frame. The tracker's `moves_every_blob` is built from
+// these.
 
 part of blob
 

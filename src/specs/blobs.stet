@@ -1,8 +1,12 @@
-// Says what a tracker's calls have to do, in the terms that their claims use.
+// Says what a tracker's calls have to do. A rule's number is the one that it has in NOTES.md.
 
 part of blobs
 
-// All of the rules of a frame that's accepted, and that takes a tracker from `was` to `next`.
+// All that's claimed of a frame that's accepted, and that takes a tracker from `was` to `next`.
+//
+// `moves_every_blob` and `are_reports_of` say exactly what happens. The six rules before them are
+// what a user relies on. They mostly follow from those two, but are stated by themselves, in terms
+// of what's reported, so that a mistake in the exact account can't break one unnoticed.
 spec fn is_next_frame(frame: Frame, was: Tracker, next: Tracker, points: [Point]) -> Bool {
   frame.number == was.frame_count
     and next.frame_count == frame.number + 1
@@ -18,14 +22,18 @@ spec fn is_next_frame(frame: Frame, was: Tracker, next: Tracker, points: [Point]
     and are_reports_of(frame.tracks, next.blobs, was.next_id)
 }
 
-// No detection joins two tracks, and no track is reported twice, so none takes two detections.
+// Rule 1: no detection joins two tracks, and no track is reported twice, so none takes two.
 spec fn are_all_apart(tracks: [Track]) -> Bool {
   every j in 0..tracks.size {
     every i in 0..j { are_apart(tracks[i], tracks[j]) }
   }
 }
 
-// A new track's identifier has never been given out. Any other track was there before.
+spec fn are_apart(a: Track, b: Track) -> Bool {
+  a.id != b.id and (a.detection is none or a.detection != b.detection)
+}
+
+// Rule 4: a new track's identifier has never been given out. Any other track was there before.
 spec fn reuses_no_id(frame: Frame, was: Tracker, next: Tracker) -> Bool {
   every track in frame.tracks {
     track.id <= next.last_id < next.next_id
@@ -84,7 +92,7 @@ spec fn keeps_or_earns_id(track: Track, before: Blob, frame: Size, settings: Set
     and before.hits_in_window(frame, settings).size + 1 >= settings.min_hits
 }
 
-// An announced track is either reported again or gets a summary.
+// Rule 6: an announced track is either reported again or gets a summary.
 spec fn loses_no_track(frame: Frame, was: Tracker) -> Bool {
   every before in was.blobs {
     if before.id is some(id) {
@@ -93,7 +101,7 @@ spec fn loses_no_track(frame: Frame, was: Tracker) -> Bool {
   }
 }
 
-// A track is reported until it has been hidden for too long, and then it gets one summary.
+// Rule 6 too: a track is reported until it's hidden for too long, and then it gets one summary.
 spec fn ends_just_when_due(frame: Frame, was: Tracker, next: Tracker) -> Bool {
   max_hidden = was.settings.max_hidden_frames
   (every track in frame.tracks { next.has(track.id) and track.hidden_frames <= max_hidden })
@@ -107,8 +115,9 @@ spec fn ends_just_when_due(frame: Frame, was: Tracker, next: Tracker) -> Bool {
     }
 }
 
-// The blobs that have gone unseen for too long end first, as they were. Every other one, tentative
-// or not, is moved on by the cheapest pairing, and then dropped or announced as soon as that's due.
+// The exact account, which includes rule 3. The blobs that have gone unseen for too long end first,
+// as they were. Every other one, tentative or not, is moved on by the cheapest pairing, and then
+// dropped or announced as soon as that's due.
 spec fn moves_every_blob(frame: Frame, was: Tracker, next: Tracker, points: [Point]) -> Bool {
   given = Input { now: tick_of(frame, was), points, settings: was.settings }
   expired = expiring(was.blobs, frame.time, was.settings)
@@ -127,37 +136,6 @@ spec fn moves_every_blob(frame: Frame, was: Tracker, next: Tracker, points: [Poi
   }
 }
 
-spec fn tick_of(frame: Frame, was: Tracker) -> Tick {
-  elapsed = if was.last_time is some(last) { frame.time - last } else { 0 }
-  Tick { frame: frame.number, time: frame.time, elapsed }
-}
-
-// Whether the next frame can be given this time. The number is written out again here, so that a
-// slip in `max_time` would show.
-pub spec fn Tracker.accepts_time(self, time: Int) -> Bool {
-  0 <= time <= 4_000_000_000_000_000_000
-    and if @is_running and @last_time is some(last) { time > last }
-}
-
-// Whether a track with this identifier has been announced, and hasn't ended.
-pub spec fn Tracker.has(self, id: Id) -> Bool { has_id(@blobs, id) }
-
-// Whether this identifier's track has ended, or the numbering has skipped it for good.
-pub spec fn Tracker.has_ended(self, id: Id) -> Bool { id <= @last_id and not @has(id) }
-
-spec fn summarizes(summaries: [Summary], id: Id) -> Bool {
-  any summary in summaries { summary.id == id }
-}
-
-spec fn announced(blobs: [Blob]) -> [Blob] { blobs.filter(blob => blob.id is not none) }
-
-// There's a summary for each blob that was announced, in the same order.
-spec fn are_summaries_of(summaries: [Summary], blobs: [Blob]) -> Bool {
-  summaries.size == announced(blobs).size and every at, blob in announced(blobs) {
-    blob.id == summaries[at].id and identical(summaries[at].history, blob.history)
-  }
-}
-
 // There's a track for each blob that's announced, in the same order.
 spec fn are_reports_of(tracks: [Track], blobs: [Blob], first_new_id: Id) -> Bool {
   tracks.size == announced(blobs).size
@@ -173,12 +151,39 @@ spec fn is_report_of(track: Track, blob: Blob, first_new_id: Id) -> Bool {
     and identical(track.velocity, blob.motion.velocity)
 }
 
+// There's a summary for each blob that was announced, in the same order.
+spec fn are_summaries_of(summaries: [Summary], blobs: [Blob]) -> Bool {
+  summaries.size == announced(blobs).size and every at, blob in announced(blobs) {
+    blob.id == summaries[at].id and identical(summaries[at].history, blob.history)
+  }
+}
+
+// Whether the next frame can be given this time. The number is written out again here, so that a
+// slip in `max_time` would show.
+pub spec fn Tracker.accepts_time(self, time: Int) -> Bool {
+  0 <= time <= 4_000_000_000_000_000_000
+    and if @is_running and @last_time is some(last) { time > last }
+}
+
+// Whether a track with this identifier has been announced, and hasn't ended.
+pub spec fn Tracker.has(self, id: Id) -> Bool { has_id(@blobs, id) }
+
+// Whether this identifier's track has ended, or the numbering has skipped it for good.
+pub spec fn Tracker.has_ended(self, id: Id) -> Bool { id <= @last_id and not @has(id) }
+
+spec fn tick_of(frame: Frame, was: Tracker) -> Tick {
+  elapsed = if was.last_time is some(last) { frame.time - last } else { 0 }
+  Tick { frame: frame.number, time: frame.time, elapsed }
+}
+
+spec fn announced(blobs: [Blob]) -> [Blob] { blobs.filter(blob => blob.id is not none) }
+
+spec fn summarizes(summaries: [Summary], id: Id) -> Bool {
+  any summary in summaries { summary.id == id }
+}
+
 spec fn has_no_repeats(summaries: [Summary]) -> Bool {
   every j in 0..summaries.size {
     every i in 0..j { summaries[i].id != summaries[j].id }
   }
-}
-
-spec fn are_apart(a: Track, b: Track) -> Bool {
-  a.id != b.id and (a.detection is none or a.detection != b.detection)
 }
