@@ -6,8 +6,10 @@
 part specs/lifecycle
 
 import ./blob { Blob, Id }
-import ./pairing { Prediction }
+import ./pairing
 import ./point { Point, are_finite }
+import ./prediction { Prediction }
+import ./reach
 import ./settings { Settings }
 import ./tick { Tick, Time }
 
@@ -94,7 +96,7 @@ fn advance(edit blobs: [Blob], picks: [Size?], input: Input) {
   require picks.size == blobs.size
   proved require every at, pick in picks {
     if pick is some(index) {
-      pairing.is_in_reach(
+      reach.is_in_reach(
         index,
         prediction_of(blobs[at], input.now, input.settings),
         input.points,

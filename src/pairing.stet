@@ -4,33 +4,17 @@ part close_pairs, specs/pairing
 
 import ./assignment { Cost, Offer, Row }
 import ./bounds
-import ./nearby { Nearby, Neighbor, has_index }
-import ./point {
-  Limit, Point, are_finite, is_within, is_within_own, is_within_tiny, least_limit, squared_distance,
-  squared_gap,
-}
-import ./specs/float_order { products_keep_order, squares_keep_order }
+import ./nearby { Neighbor }
+import ./point { Limit, Point, are_finite, squared_distance, squared_gap }
+import ./prediction { Prediction }
+import ./reach { Searches, is_in_reach }
+import ./specs/float_order { products_keep_order }
 
 // The solver's costs are whole numbers, and this is the cost of a pairing at the distance limit.
 const full_cost = 1 << 56
 
 // What it costs an announced track to go without a detection, before any stickiness.
 const announced_miss_cost = 2 * (full_cost + 1)
-
-// How many strips a round of searches may cross, for each prediction and each point. That takes
-// about as long as cutting them again. A search that's no wider than its strips crosses three at
-// most.
-const strips_per_round = 4
-
-// Where a track is expected in this frame. If it's announced and gets no point, that costs
-// `stickiness` squared extra. The tracks of a frame that have any stickiness all have the same.
-// `own_limit` can make its reach shorter than the frame's limit, but doesn't change any cost.
-pub data Prediction {
-  position: Point,
-  is_announced: Bool,
-  stickiness: F64 = 0.0,
-  own_limit: F64 = F64.infinity(),
-}
 
 // Returns the index in `points` that each prediction is paired with, if any, at the lowest total
 // cost. A pairing costs its squared distance.
@@ -71,75 +55,27 @@ pub fn pair(predictions: [Prediction], points: [Point], limit: Limit) -> List<Si
   picks
 }
 
-// Offers each prediction the points that are within both the frame's limit and its own.
-//
-// No one width of strip suits very unequal limits: a wide search crosses too many narrow strips,
-// and a narrow one measures to too much of a wide strip. So each round cuts strips for the
-// narrowest search that's waiting, and stops once it has crossed too many. Most frames take one
-// round. Later rounds do the narrowest searches first, so that the strips keep getting wider.
+// Offers each prediction the points in its reach, each at its cost.
 fn rows_for(predictions: [Prediction], points: [Point], limit: Limit, unit: F64) -> List<Row> {
   proved require are_finite(points)
   claim are_rows_for(result, predictions, points, limit, unit)
 
-  count = predictions.size
-  var rows = List.filled(count, Row { offers: [], skip_cost: 0 }), found = List<Neighbor>()
-  var waiting = List.filled_by(count, at => count - 1 - at)  // The last is searched first.
-  while not waiting.is_empty() {
-    invariant are_rows_but(waiting, rows, predictions, points, limit, unit)
-
-    var narrowest = limit
-    for at in waiting { narrowest = search_limit(predictions[at], narrowest) }
-
-    nearby = Nearby.new(points, narrowest)
-    var strips_left = strips_per_round * (count + points.size)
-    while strips_left >= 0 {
-      invariant are_rows_but(waiting, rows, predictions, points, limit, unit)
-
-      at = waiting.pop() else break
-      strips_left -= find_in_reach(nearby, predictions[at], limit, edit found)
-      offers = found.map(each => Offer { column: each.index, cost: to_cost(each.squared / unit) })
-      rows[at] = Row { offers, skip_cost: miss_cost(predictions[at], unit) }
+  var rows = List.filled(predictions.size, Row { offers: [], skip_cost: 0 })
+  var searches = Searches.new(predictions, points, limit), found = List<Neighbor>()
+  loop {
+    invariant searches.is_for(predictions, points, limit) and rows.size == predictions.size
+    invariant every at, row in rows {
+      searches.is_waiting(at) or is_row_for(row, predictions[at], points, limit, unit)
     }
 
-    waiting.sort_by(at => -search_limit(predictions[at], limit))
+    at = searches.search_next(edit found) else return rows
+    rows[at] = priced_row(predictions[at], found, unit)
   }
-
-  rows
 }
 
-// Replaces the contents of `found` with the points that a prediction may take. It returns how many
-// strips it had to search.
-fn find_in_reach(
-  nearby: Nearby,
-  predicted: Prediction,
-  limit: Limit,
-  edit found: List<Neighbor>,
-) -> Size {
-  claim every each in found {
-    is_in_reach(each.index, predicted, nearby.points, limit)
-      and identical(each.squared, squared_gap(predicted.position, nearby.points[each.index]))
-  }
-
-  claim every index in 0..nearby.points.size {
-    if is_in_reach(index, predicted, nearby.points, limit) { has_index(found, index) }
-  }
-
-  radius = search_limit(predicted, limit)
-  proof squares_keep_order(radius, limit)
-  proof squares_keep_order(radius, max(predicted.own_limit, least_limit))
-  strip_count = nearby.find_near(predicted.position, radius, edit found)
-  if predicted.own_limit < least_limit {
-    found.retain(
-      each => is_within_tiny(predicted.position, nearby.points[each.index], predicted.own_limit)
-    )
-  }
-
-  strip_count
-}
-
-// The lesser of the two limits, or the least that a search can have.
-fn search_limit(predicted: Prediction, limit: Limit) -> Limit {
-  if predicted.own_limit >= limit { limit } else { max(predicted.own_limit, least_limit) }
+fn priced_row(predicted: Prediction, found: [Neighbor], unit: F64) -> Row {
+  offers = found.map(each => Offer { column: each.index, cost: to_cost(each.squared / unit) })
+  Row { offers, skip_cost: miss_cost(predicted, unit) }
 }
 
 // Going without a detection costs more than any pairing. It costs an announced track twice as much,

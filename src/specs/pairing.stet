@@ -18,12 +18,6 @@ pub spec fn is_pairing(
     }
 }
 
-pub spec fn is_in_reach(index: Size, predicted: Prediction, points: [Point], limit: F64) -> Bool {
-  index < points.size
-    and is_within(predicted.position, points[index], limit)
-    and is_within_own(predicted.position, points[index], predicted.own_limit)
-}
-
 // No pairing at all costs less than `picks`, apart from rounding.
 pub spec fn is_cheapest(
   picks: [Size?],
@@ -122,20 +116,6 @@ spec fn are_rows_for(
 ) -> Bool {
   rows.size == predictions.size
     and every at, row in rows { is_row_for(row, predictions[at], points, limit, unit) }
-}
-
-// The rows are right, apart from those that are still waiting.
-spec fn are_rows_but(
-  waiting: [Int],
-  rows: [Row],
-  predictions: [Prediction],
-  points: [Point],
-  limit: F64,
-  unit: F64,
-) -> Bool {
-  rows.size == predictions.size and every at, row in rows {
-    waiting.has(at) or is_row_for(row, predictions[at], points, limit, unit)
-  }
 }
 
 // The row offers all of the points in reach and no others, and each choice has its right cost.
