@@ -1,20 +1,18 @@
 // Decides which detection each track takes in one frame.
+//
+// reach.stet finds the points that each track may take, pricing.stet says what each choice costs,
+// and assignment.stet finds the cheapest set of choices.
 
 part close_pairs, specs/pairing
 
-import ./assignment { Cost, Offer, Row }
-import ./bounds
+import ./assignment { Offer, Row }
 import ./nearby { Neighbor }
-import ./point { Limit, Point, are_finite, squared_distance, squared_gap }
+import ./point { Limit, Point, are_finite, squared_distance }
 import ./prediction { Prediction }
+import ./pricing {
+  announced_miss_cost, cost_of, cost_unit, full_cost, is_fair_unit, miss_cost, priced_row, to_cost,
+}
 import ./reach { Searches, is_in_reach }
-import ./specs/float_order { products_keep_order }
-
-// The solver's costs are whole numbers, and this is the cost of a pairing at the distance limit.
-const full_cost = 1 << 56
-
-// What it costs an announced track to go without a detection, before any stickiness.
-const announced_miss_cost = 2 * (full_cost + 1)
 
 // Returns the index in `points` that each prediction is paired with, if any, at the lowest total
 // cost. A pairing costs its squared distance.
@@ -71,48 +69,4 @@ fn rows_for(predictions: [Prediction], points: [Point], limit: Limit, unit: F64)
     at = searches.search_next(edit found) else return rows
     rows[at] = priced_row(predictions[at], found, unit)
   }
-}
-
-fn priced_row(predicted: Prediction, found: [Neighbor], unit: F64) -> Row {
-  offers = found.map(each => Offer { column: each.index, cost: to_cost(each.squared / unit) })
-  Row { offers, skip_cost: miss_cost(predicted, unit) }
-}
-
-// Going without a detection costs more than any pairing. It costs an announced track twice as much,
-// or else a stray detection beside a blob would start a track that competes for its identity.
-fn miss_cost(predicted: Prediction, unit: F64) -> Cost {
-  if not predicted.is_announced { return full_cost + 1 }
-
-  // Stickiness can only exceed a unit that's already more than any saving in distance, so counting
-  // it as one unit leads to the same choices.
-  announced_miss_cost + to_cost(min(predicted.stickiness * predicted.stickiness, unit) / unit)
-}
-
-// Returns the squared distance that costs `full_cost`. That's the squared limit, unless the limit
-// dwarfs the whole scene, which would round every cost to 0. A unit that's more than all of the
-// pairings could add up to then leads to the same choices, and keeps the detail.
-fn cost_unit(predictions: [Prediction], points: [Point], limit: Limit) -> F64 {
-  claim is_fair_unit(result, predictions, points, limit)
-
-  ceiling =
-    bounds.squared_distance_ceiling(predictions.map(predicted => predicted.position), points)
-  (longest, count) = (max(ceiling, F64.smallest_normal()), F64(predictions.size + 1))
-  unit = longest * count
-  if not (unit < limit * limit) { return limit * limit }
-
-  prove count >= 1.0 and count.is_finite()
-  prove longest.is_finite() and ceiling.is_finite()
-  prove unit > 0.0
-  prove every predicted in predictions {
-    every point in points { squared_gap(predicted.position, point) * count <= unit }
-  } by {
-    prove squared_gap(predicted.position, point) <= ceiling
-    products_keep_order(squared_gap(predicted.position, point), longest, count)
-  }
-
-  unit
-}
-
-fn to_cost(fraction: F64) -> Cost {
-  (fraction * F64(full_cost)).to_int(0, full_cost) else panic("no pairing is longer than the unit")
 }
