@@ -2,6 +2,10 @@
 //
 // One unit has to serve a whole frame. If a far point makes it huge, the blobs that are close
 // together all cost about 0, and the solver can't tell their right pairing from a wrong one.
+//
+// `cost_unit` has already shrunk the unit to fit the scene. That needs no extra solve, and is
+// enough when only the limit is huge, but its unit still has to span the far point. The one here
+// only has to span the close pairs, which aren't known until the frame has been solved.
 
 part of pairing
 
@@ -68,7 +72,7 @@ fn finer_rows(
       if pick.cost < close_cost {
         unit += 2.0 * squared_distance(predicted.position, points[pick.column])
       }
-    } else if rows[at].skip_cost < announced_miss_cost + close_cost {
+    } else if has_close_stickiness(rows[at]) {
       unit += 2.0 * (predicted.stickiness * predicted.stickiness)
     }
   }
@@ -86,6 +90,11 @@ fn finer_rows(
     Row { offers, skip_cost: miss_cost(predictions[at], unit) }
   })
 }
+
+// Whether the row's stickiness, if it has any, is a close cost. It's what a miss costs beyond
+// `announced_miss_cost`, and a tentative track's costs less than that. A larger stickiness wasn't
+// lost in the rounding, and adding it to the next unit could keep that from shrinking.
+fn has_close_stickiness(row: Row) -> Bool { row.skip_cost < announced_miss_cost + close_cost }
 
 fn passes_over_close_offer(rows: [Row], picks: [Offer?]) -> Bool {
   require picks.size == rows.size

@@ -18,6 +18,10 @@ pub const announced_miss_cost = 2 * (full_cost + 1)
 // Returns the squared distance that costs `full_cost`. That's the squared limit, unless the limit
 // dwarfs the whole scene, which would round every cost to 0. A unit that's more than all of the
 // pairings could add up to then leads to the same choices, and keeps the detail.
+//
+// That's no help if one far point makes the scene itself huge, so pairing's `sharpen` is needed
+// too. That could rescue these costs by itself, but it takes more solves and breaks ties in another
+// way, so dropping the smaller unit would change answers.
 pub fn cost_unit(predictions: [Prediction], points: [Point], limit: Limit) -> F64 {
   claim is_fair_unit(result, predictions, points, limit)
 
