@@ -1,12 +1,4 @@
-const usual = Settings { max_distance: 10.0 }
-const eager = Settings { max_distance: 10.0, min_hits: 1 }
-
-fn on_line(xs: [F64]) -> List<Point> { xs.map(x => Point { x, y: 0.0 }) }
-
-// Each track's identifier, and the index of the point that it took.
-fn Frame.pairs(self) -> List<(Int, Size?)> {
-  @tracks.map(track => (Int(track.id), track.detection))
-}
+import ./tests/helpers { eager, ids_of, on_line, pairs, usual }
 
 // Shows a tracker one still blob, in each frame that's marked with an x. It returns a character for
 // each frame: the track's identifier if it took the point, h if it's hidden, or else a dot.
@@ -54,23 +46,23 @@ test "a track is new in just the frame that announces it" {
 
 test "identifiers follow the blobs, whatever order the points come in" {
   var tracker = Tracker.new(eager)
-  expect tracker.update(on_line([0.0, 50.0])).pairs() == [(1, 0), (2, 1)]
-  expect tracker.update(on_line([90.0, 51.0, 1.0])).pairs() == [(1, 2), (2, 1), (3, 0)]
+  expect pairs(tracker.update(on_line([0.0, 50.0]))) == [(1, 0), (2, 1)]
+  expect pairs(tracker.update(on_line([90.0, 51.0, 1.0]))) == [(1, 2), (2, 1), (3, 0)]
 }
 
 test "still blobs keep their identifiers when a wild point appears, however large the limit" {
   (max_distance, wild) = each((1e100, 1e9), (1e100, 3.4e38), (1e9, 1e300))
   var tracker = Tracker.new(Settings { ..eager, max_distance })
   _ = tracker.update(on_line([2.0, 1.0, 0.0]))
-  expect tracker.update(on_line([2.0, 1.0, 0.0, wild])).pairs() == [(1, 0), (2, 1), (3, 2), (4, 3)]
-  expect tracker.update(on_line([2.0, 1.0, 0.0])).pairs() == [(1, 0), (2, 1), (3, 2), (4, none)]
+  expect pairs(tracker.update(on_line([2.0, 1.0, 0.0, wild]))) == [(1, 0), (2, 1), (3, 2), (4, 3)]
+  expect pairs(tracker.update(on_line([2.0, 1.0, 0.0]))) == [(1, 0), (2, 1), (3, 2), (4, none)]
 }
 
 test "two blobs keep their identifiers as they pass through each other" {
   var tracker = Tracker.new(eager)
   for step in 0..10 {
     moved = 4.0 * F64(step)
-    expect tracker.update(on_line([moved, 34.0 - moved])).pairs() == [(1, 0), (2, 1)]
+    expect pairs(tracker.update(on_line([moved, 34.0 - moved]))) == [(1, 0), (2, 1)]
   }
 }
 
@@ -87,21 +79,21 @@ test "a hidden track coasts, and is found where it should be" {
   hidden = tracker.update([]).tracks[0]
   expect hidden.hidden_frames == 2 and hidden.position.x.is_near(24.0, 1e-9)
   expect hidden.velocity.x.is_near(8.0, 1e-9)
-  expect tracker.update(on_line([8.0, 32.0])).pairs() == [(1, 1), (2, 0)]
+  expect pairs(tracker.update(on_line([8.0, 32.0]))) == [(1, 1), (2, 0)]
 }
 
 test "a tentative track coasts too" {
   var tracker = Tracker.new(usual)
   frames: List<List<F64>> = [[0.0], [8.0], [], []]
   for xs in frames { expect tracker.update(on_line(xs)).tracks.is_empty() }
-  expect tracker.update(on_line([16.0, 32.0])).pairs() == [(1, 1)]
+  expect pairs(tracker.update(on_line([16.0, 32.0]))) == [(1, 1)]
 }
 
 // The announced track is at 0, and the tentative one at 15.
 test "a hidden track wins a point from a tentative one that's closer" {
   var tracker = Tracker.new(usual)
   for x in [0.0, 0.0, 0.0, 15.0] { _ = tracker.update(on_line([x])) }
-  expect tracker.update(on_line([9.0])).pairs() == [(1, 0)]
+  expect pairs(tracker.update(on_line([9.0]))) == [(1, 0)]
 }
 
 test "a tentative track is dropped once none of its hits could count" {
@@ -116,13 +108,13 @@ test "a tentative track is dropped once none of its hits could count" {
 test "a jump past the limit starts another track" {
   var tracker = Tracker.new(eager)
   _ = tracker.update(on_line([0.0]))
-  expect tracker.update(on_line([10.5])).pairs() == [(1, none), (2, 0)]
+  expect pairs(tracker.update(on_line([10.5]))) == [(1, none), (2, 0)]
 }
 
 test "a belt can move farther in a frame than the limit" {
   var tracker = Tracker.new(Settings { ..eager, initial_velocity: Point { x: 30.0, y: 0.0 } })
   _ = tracker.update(on_line([0.0, 28.0]))
-  expect tracker.update(on_line([31.0, 59.0])).pairs() == [(1, 0), (2, 1)]
+  expect pairs(tracker.update(on_line([31.0, 59.0]))) == [(1, 0), (2, 1)]
 }
 
 test "a summary comes once, and runs from the first detection to the last" {
@@ -153,7 +145,7 @@ test "tracks that end in the same frame get their summaries oldest first" {
   _ = tracker.update([still, Point { x: 3.0, y: 4.0 }])
   _ = tracker.update([still, Point { x: 6.0, y: 8.0 }])
   hidden = tracker.update([])
-  expect hidden.number == 3 and hidden.pairs() == [(1, none), (2, none)]
+  expect hidden.number == 3 and pairs(hidden) == [(1, none), (2, none)]
   expect hidden.tracks.map(track => track.position) == [Point { x: 9.0, y: 12.0 }, still]
 
   ended = tracker.update([]).ended
@@ -175,9 +167,9 @@ test "finishing ends every track, and later ones get new identifiers" {
   var tracker = Tracker.new(eager)
   _ = tracker.update(on_line([0.0, 50.0]))
   _ = tracker.update(on_line([0.0]))
-  expect tracker.finish().map(summary => Int(summary.id)) == [1, 2]
+  expect ids_of(tracker.finish()) == [1, 2]
   expect tracker.finish().is_empty()
-  expect tracker.update(on_line([0.0])).pairs() == [(3, 0)]
+  expect pairs(tracker.update(on_line([0.0]))) == [(3, 0)]
 }
 
 test "frames carry on counting after finishing" {
@@ -204,7 +196,7 @@ test "the first of several bad points is named, and the next frame is still the 
   expect tracker.update(points) fails BadPoint { index: 1 }
   frame = tracker.update(on_line([0.0]))
   expect frame.number == 0 and frame.time == 0
-  expect frame.pairs() == [(1, 0)] and frame.tracks[0].is_new
+  expect pairs(frame) == [(1, 0)] and frame.tracks[0].is_new
 }
 
 test "a copy of a tracker has its own tracks, and counts for itself" {
@@ -213,11 +205,11 @@ test "a copy of a tracker has its own tracks, and counts for itself" {
   var copied = copy original
 
   frame = original.update(on_line([0.0, 50.0]))
-  expect frame.pairs() == [(1, 0), (2, 1)]
+  expect pairs(frame) == [(1, 0), (2, 1)]
   expect frame.tracks[1].is_new and frame.tracks[1].position.x == 50.0
 
   copied_frame = copied.update(on_line([90.0]))
-  expect copied_frame.pairs() == [(1, none), (2, 0)]
+  expect pairs(copied_frame) == [(1, none), (2, 0)]
   expect copied_frame.tracks[1].is_new and copied_frame.tracks[1].position.x == 90.0
   expect original.next_id == 3 and copied.next_id == 3
 }

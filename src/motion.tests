@@ -1,8 +1,7 @@
 import random
+import ../tests/helpers { is_close }
 
 fn at(x: F64) -> Point { Point { x, y: -2.0 * x } }
-
-fn is_close(a: Point, b: Point) -> Bool { (a - b).length() < 1e-6 }
 
 // The plain version fits a line to all of the (time, x) samples at once, and returns its value at
 // the last sample and its slope.

@@ -1,6 +1,5 @@
 import random
-
-fn on_line(xs: [F64]) -> List<Point> { xs.map(x => Point { x, y: 0.0 }) }
+import ../tests/helpers { on_line }
 
 fn predicted_at(xs: [F64]) -> List<Prediction> {
   on_line(xs).map(position => Prediction { position, is_announced: true })

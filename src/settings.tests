@@ -1,4 +1,4 @@
-const usual = Settings { max_distance: 10.0 }
+import ../tests/helpers { usual }
 
 test "the defaults are those in the README" {
   expect usual == Settings {

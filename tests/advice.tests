@@ -3,32 +3,10 @@
 // Each `advised_` function is one piece of that advice, so change the two together.
 
 import blobs { Frame, Point, Settings, Tracker }
-import math { tau }
 import random
-
-// Each list is the x of one frame's points.
-fn play(settings: Settings, frames: [List<F64>]) -> List<Frame> {
-  var tracker = Tracker.new(settings)
-  frames.map(xs => tracker.update(xs.map(x => Point { x, y: 0.0 })))
-}
-
-// The identifiers of the tracks that took a point, in the order of the points.
-fn takers(frame: Frame) -> List<Int> {
-  frame.tracks
-    .filter(track => track.detection is not none)
-    .sorted_by(track => track.detection else 0)
-    .map(track => Int(track.id))
-}
+import ./helpers { any_direction, any_scale, ids_of, noise, play, takers }
 
 fn ids_from(first: Int, count: Size) -> List<Int> { List.filled_by(count, at => first + at) }
-
-fn any_direction(edit rng: random.Rng) -> Point {
-  angle = tau * rng.float()
-  Point { x: angle.cos(), y: angle.sin() }
-}
-
-// The scene's unit of distance, from a thousandth to a thousand.
-fn any_scale(edit rng: random.Rng) -> F64 { 10.0.pow(6.0 * rng.float() - 3.0) }
 
 // `wide` would find a long-hidden blob, and `seen_limit` is the own limit of a track that was just
 // seen.
@@ -121,10 +99,6 @@ test "with the advised max_distance, the parts that stay in any row keep their i
 }
 
 // In all that follows, `jitter` is the standard deviation on each axis.
-fn noise(edit rng: random.Rng, jitter: F64) -> Point {
-  Point { x: rng.normal(), y: rng.normal() } * jitter
-}
-
 fn advised_base_distance(jitter: F64, smoothing: F64 = 0.5, min_hits: Int = 3) -> F64 {
   jitter * if smoothing < 0.5 or min_hits < 3 { 15.0 } else { 10.0 }
 }
@@ -134,7 +108,12 @@ fn advised_stray_speed(jitter: F64, shortest_gap: Int) -> F64 { 5.0 * jitter / F
 
 // How many identifiers some parts get, side by side on a belt that moves at `initial_velocity`.
 // Their jitter is 1.
-fn belt_identifiers(settings: Settings, part_count: Size, frame_count: Int, seed: Int) -> Int {
+fn identifiers_under_jitter(
+  settings: Settings,
+  part_count: Size,
+  frame_count: Int,
+  seed: Int,
+) -> Int {
   var tracker = Tracker.new(settings), rng = random.new(seed), count = 0
   for number in 0..frame_count {
     moved = settings.initial_velocity * F64(number)
@@ -155,14 +134,14 @@ test "with the advised base_distance, each of 1,000 parts on a belt gets one ide
     base_distance: advised_base_distance(1.0),
   }
 
-  expect belt_identifiers(settings, 1000, 60, each(0..3)) == 1000
+  expect identifiers_under_jitter(settings, 1000, 60, each(0..3)) == 1000
 }
 
 test "with the advised base_distance, a still finger keeps one identifier for 10,000 frames" {
   smoothing = each(0.0, 0.5)
   base_distance = advised_base_distance(1.0, smoothing)
   settings = Settings { max_distance: 40.0, smoothing, base_distance }
-  expect belt_identifiers(settings, 1, 10_000, each(0..3)) == 1
+  expect identifiers_under_jitter(settings, 1, 10_000, each(0..3)) == 1
 }
 
 // A split is rare but always possible, so the seeds are fixed.
@@ -233,7 +212,7 @@ test "too little stickiness lets the hidden track take the point as it coasts th
   merged = closing + List<List<F64>>.filled(8, [-0.1])
   frames = play(Settings { max_distance: 15.0, min_hits: 1, stickiness: 5.0 }, merged)
   expect frames[3..].flat_map(takers) == [1; 8]
-  expect frames[8].ended.map(summary => Int(summary.id)) == [2]
+  expect ids_of(frames[8].ended) == [2]
 
   slipping = play(Settings { max_distance: 15.0, min_hits: 1, stickiness: 2.5 }, merged)
   expect slipping[3..].flat_map(takers) == [1, 1, 2, 2, 2, 2, 2, 2]

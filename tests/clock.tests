@@ -1,26 +1,7 @@
 // What a frame's time does. The limit is 10 and `min_hits` is 1, unless a test says otherwise.
 
 import blobs { BadPoint, BadTime, Frame, History, Point, Settings, Tracker }
-
-const eager = Settings { max_distance: 10.0, min_hits: 1 }
-const latest = 4_000_000_000_000_000_000
-
-fn on_line(xs: [F64]) -> List<Point> { xs.map(x => Point { x, y: 0.0 }) }
-
-// Each frame is a time, and the x of its points.
-fn play(settings: Settings, frames: [(Int, List<F64>)]) -> List<Frame> {
-  var tracker = Tracker.new(settings)
-  frames.map(((time, xs)) => tracker.update_at(time, on_line(xs)))
-}
-
-fn last_frame(settings: Settings, frames: [(Int, List<F64>)]) -> Frame {
-  play(settings, frames)[frames.size - 1]
-}
-
-// Each track's identifier, and the index of the point that it took.
-fn pairs(frame: Frame) -> List<(Int, Size?)> {
-  frame.tracks.map(track => (Int(track.id), track.detection))
-}
+import ./helpers { eager, ids_of, last_frame, latest, on_line, pairs, play_at }
 
 test "a track moves and coasts by the time between frames, whenever they start" {
   start = each(0, 1_800_000_000_000_000_001)
@@ -133,7 +114,7 @@ test "one wildly late time shuts out the real ones until finishing" {
   }
 
   ended = tracker.finish()
-  expect ended.map(summary => Int(summary.id)) == [1]
+  expect ids_of(ended) == [1]
   expect ended[0].history.hits == 2 and ended[0].history.last_time == 1_000_000_000_000
   frame = tracker.update_at(40, on_line([0.0]))
   expect frame.number == 2 and pairs(frame) == [(2, 0)] and frame.tracks[0].is_new
@@ -141,7 +122,7 @@ test "one wildly late time shuts out the real ones until finishing" {
 
 test "hits and misses are counted in frames, however far apart" {
   settings = Settings { ..eager, min_hits: 2, recent_frames: 2, max_hidden_frames: 1 }
-  frames = play(settings, [(0, [0.0]), (latest / 2, [0.0]), (latest - 1, []), (latest, [])])
+  frames = play_at(settings, [(0, [0.0]), (latest / 2, [0.0]), (latest - 1, []), (latest, [])])
   expect frames.map(pairs) == [[], [(1, 0)], [(1, none)], []]
   expect frames[2].tracks[0].hidden_frames == 1 and frames[3].ended.size == 1
 }
@@ -154,8 +135,6 @@ test "a track that took a point in the previous frame is sticky, however long ag
 
 const brief = Settings { ..eager, max_hidden_time: 50 }
 
-fn ended_ids(frame: Frame) -> List<Int> { frame.ended.map(summary => Int(summary.id)) }
-
 test "a track lasts for exactly max_hidden_time after its last detection" {
   start = each(0, latest - 51)
   on_time = last_frame(brief, [(start, [0.0]), (start + 50, [0.0])])
@@ -163,7 +142,7 @@ test "a track lasts for exactly max_hidden_time after its last detection" {
 
   between: List<(Int, List<F64>)> = each([], [(start + 30, [])])
   late = last_frame(brief, [(start, [0.0])] + between + [(start + 51, [0.0])])
-  expect ended_ids(late) == [1] and pairs(late) == [(2, 0)] and late.tracks[0].is_new
+  expect ids_of(late.ended) == [1] and pairs(late) == [(2, 0)] and late.tracks[0].is_new
 }
 
 test "a tentative track ends by time too, with no summary" {
@@ -180,15 +159,15 @@ test "a tentative track ends by time too, with no summary" {
 test "a track that ends by time doesn't compete for a point" {
   frames: List<(Int, List<F64>)> = [(0, [0.0, 6.0]), (40, [6.0]), (60, [1.0])]
   frame = last_frame(brief, frames)
-  expect ended_ids(frame) == [1] and frame.ended[0].history.last_time == 0
+  expect ids_of(frame.ended) == [1] and frame.ended[0].history.last_time == 0
   expect pairs(frame) == [(2, 0)]
   expect pairs(last_frame(eager, frames)) == [(1, 0), (2, none)]
 }
 
 test "max_hidden_frames still applies, and a track that's over both limits ends once" {
   settings = Settings { ..brief, max_hidden_frames: 1 }
-  frames = play(settings, [(0, [0.0]), (1, []), (each(2, 51), []), (99, [])])
-  expect frames.map(ended_ids) == [[], [], [1], []]
+  frames = play_at(settings, [(0, [0.0]), (1, []), (each(2, 51), []), (99, [])])
+  expect frames.map(frame => ids_of(frame.ended)) == [[], [], [1], []]
 }
 
 test "no gap is longer than the largest max_hidden_time" {
@@ -202,7 +181,7 @@ test "taps on two nearby keys of a panel that's silent while idle are separate t
     (1000 * tap + 8 * (at % 3), [6.0 * F64(tap % 2)])
   })
 
-  frames = play(Settings { ..brief, min_hits: 3 }, taps)
+  frames = play_at(Settings { ..brief, min_hits: 3 }, taps)
   for tap in 0..100 { expect pairs(frames[3 * tap + 2]) == [(tap + 1, 0)] }
 }
 
@@ -211,7 +190,7 @@ test "taps on two nearby keys of a panel that's silent while idle are separate t
 fn after_long_pause(max_hidden_time: Int?) -> List<Frame> {
   still = List<(Int, List<F64>)>.filled_by(20, at => (10 * at, [0.0]))
   moving = List<(Int, List<F64>)>.filled_by(10, at => (100_190 + 10 * at, [8.0 * F64(at)]))
-  play(Settings { max_distance: 15.0, max_hidden_time }, still + moving)[20..]
+  play_at(Settings { max_distance: 15.0, max_hidden_time }, still + moving)[20..]
 }
 
 test "a track that lives through a long pause is slow to learn a new velocity" {
@@ -224,7 +203,7 @@ test "a track that lives through a long pause is slow to learn a new velocity" {
 
 test "max_hidden_time ends a track in a long pause, and a new one follows the blob" {
   frames = after_long_pause(100)
-  expect frames[0].time == 100_190 and ended_ids(frames[0]) == [1]
+  expect frames[0].time == 100_190 and ids_of(frames[0].ended) == [1]
   expect frames[0].ended[0].history.hits == 20 and frames[0].ended[0].history.last_time == 190
   for frame in frames[..2] { expect frame.tracks.is_empty() }
   for frame in frames[2..] { expect pairs(frame) == [(2, 0)] }

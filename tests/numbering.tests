@@ -1,44 +1,35 @@
 // Choosing the next track's number. The limit is 10 and `min_hits` is 1, unless a test says
 // otherwise.
 
-import blobs { BadId, BadPoint, BadTime, Frame, Point, Settings, Summary, Tracker }
+import blobs { BadId, BadPoint, BadTime, Settings, Tracker }
+import ./helpers { eager, ids_of, new_ids, on_line }
 
-const eager = Settings { max_distance: 10.0, min_hits: 1 }
 const highest = 4_000_000_000_000_000_000
-
-fn on_line(xs: [F64]) -> List<Point> { xs.map(x => Point { x, y: 0.0 }) }
-
-// The identifiers that a frame announces.
-fn announced(frame: Frame) -> List<Int> {
-  frame.tracks.filter(track => track.is_new).map(track => Int(track.id))
-}
-
-fn ids(summaries: [Summary]) -> List<Int> { summaries.map(summary => Int(summary.id)) }
 
 test "tracks count up from the number, and a second tracker can carry on from the first" {
   var tracker = Tracker.new(eager)
   tracker.set_next_id(5001)
   frame = tracker.update(on_line([0.0, 50.0]))
-  expect frame.number == 0 and announced(frame) == [5001, 5002]
+  expect frame.number == 0 and new_ids(frame) == [5001, 5002]
   expect frame.tracks.map(track => track.position.x) == [0.0, 50.0]
   expect tracker.next_id == 5003
 
   var second = Tracker.new(eager)
   second.set_next_id(tracker.next_id)
-  expect announced(second.update(on_line([0.0]))) == [5003]
+  expect new_ids(second.update(on_line([0.0]))) == [5003]
 }
 
 test "a track that's already announced keeps its identifier, in its summary too" {
   var tracker = Tracker.new(eager)
-  expect announced(tracker.update(on_line([0.0]))) == [1]
+  expect new_ids(tracker.update(on_line([0.0]))) == [1]
   tracker.set_next_id(200)
   frame = tracker.update(on_line([0.0, 50.0]))
   expect frame.number == 1 and frame.time == 1
   expect frame.tracks.map(track => (Int(track.id), track.is_new)) == [(1, false), (200, true)]
-  expect announced(tracker.update(on_line([0.0, 50.0, 90.0]))) == [201]
+  expect new_ids(tracker.update(on_line([0.0, 50.0, 90.0]))) == [201]
 
   ended = tracker.finish()
-  expect ids(ended) == [1, 200, 201]
+  expect ids_of(ended) == [1, 200, 201]
   expect ended.map(summary => Int(summary.history.hits)) == [3, 2, 1]
 }
 
@@ -46,30 +37,30 @@ test "a track that's still tentative gets the number" {
   var tracker = Tracker.new(Settings { ..eager, min_hits: 3 })
   for _ in 0..2 { expect tracker.update(on_line([0.0])).tracks.is_empty() }
   tracker.set_next_id(70)
-  expect announced(tracker.update(on_line([0.0]))) == [70]
+  expect new_ids(tracker.update(on_line([0.0]))) == [70]
 
   ended = tracker.finish()
-  expect ids(ended) == [70] and ended[0].history.first_frame == 0 and ended[0].history.hits == 3
+  expect ids_of(ended) == [70] and ended[0].history.first_frame == 0 and ended[0].history.hits == 3
 }
 
 test "a mistyped number can be replaced until a track is announced under it" {
   var tracker = Tracker.new(eager)
-  expect announced(tracker.update(on_line([0.0]))) == [1]
+  expect new_ids(tracker.update(on_line([0.0]))) == [1]
   tracker.set_next_id(9000)
-  expect announced(tracker.update(on_line([0.0]))).is_empty()
+  expect new_ids(tracker.update(on_line([0.0]))).is_empty()
   id = each(900, 2, 90_000)
   tracker.set_next_id(id)
-  expect announced(tracker.update(on_line([0.0, 50.0]))) == [id]
+  expect new_ids(tracker.update(on_line([0.0, 50.0]))) == [id]
 }
 
 test "the number waits through finishing and a refused frame" {
   var tracker = Tracker.new(eager)
-  expect announced(tracker.update(on_line([0.0]))) == [1]
+  expect new_ids(tracker.update(on_line([0.0]))) == [1]
   tracker.set_next_id(300)
-  expect ids(tracker.finish()) == [1]
+  expect ids_of(tracker.finish()) == [1]
   expect tracker.update(on_line([F64.nan()])) fails BadPoint { index: 0 }
   frame = tracker.update(on_line([0.0]))
-  expect frame.number == 1 and announced(frame) == [300]
+  expect frame.number == 1 and new_ids(frame) == [300]
 }
 
 test "a number that's out of range is refused, and changes nothing" {
@@ -81,24 +72,24 @@ test "a number that's out of range is refused, and changes nothing" {
   }
 
   expect tracker == before
-  expect announced(tracker.update(on_line([0.0]))) == [40]
+  expect new_ids(tracker.update(on_line([0.0]))) == [40]
 }
 
 test "identifiers count on past the highest number that can be set" {
   var tracker = Tracker.new(eager)
   tracker.set_next_id(highest)
-  expect announced(tracker.update(on_line([0.0, 50.0]))) == [highest, highest + 1]
+  expect new_ids(tracker.update(on_line([0.0, 50.0]))) == [highest, highest + 1]
   expect tracker.set_next_id(each(highest, highest + 2)) fails BadId { .. }
-  expect announced(tracker.update(on_line([0.0, 50.0, 90.0]))) == [highest + 2]
+  expect new_ids(tracker.update(on_line([0.0, 50.0, 90.0]))) == [highest + 2]
 }
 
 test "setting the number doesn't move the clock" {
   var tracker = Tracker.new(Settings { ..eager, max_hidden_time: 50 })
-  expect announced(tracker.update_at(0, on_line([0.0]))) == [1]
+  expect new_ids(tracker.update_at(0, on_line([0.0]))) == [1]
   tracker.set_next_id(25)
   expect tracker.update_at(0, on_line([0.0])) fails BadTime { time: 0 }
   frame = tracker.update_at(51, on_line([0.0]))
-  expect ids(frame.ended) == [1] and announced(frame) == [25]
+  expect ids_of(frame.ended) == [1] and new_ids(frame) == [25]
 }
 
 // 2 and 99 were skipped, but counting up from either would reach 100.
@@ -106,7 +97,7 @@ test "a number that could lead to a used identifier is refused, even after its t
   var tracker = Tracker.new(Settings { ..eager, max_hidden_frames: 0 })
   _ = tracker.update(on_line([0.0]))
   tracker.set_next_id(100)
-  expect announced(tracker.update(on_line([0.0, 50.0, 90.0]))) == [100, 101]
+  expect new_ids(tracker.update(on_line([0.0, 50.0, 90.0]))) == [100, 101]
   if each(false, true) { tracker.set_next_id(9000) }
   if each(false, true) { _ = tracker.update([]) }
   if each(false, true) { _ = tracker.finish() }
@@ -118,7 +109,7 @@ test "a number that could lead to a used identifier is refused, even after its t
 
   expect tracker == before
   tracker.set_next_id(102)
-  expect announced(tracker.update(on_line([200.0]))) == [102]
+  expect new_ids(tracker.update(on_line([200.0]))) == [102]
 }
 
 test "a tentative track that's dropped uses up no number" {
@@ -129,7 +120,7 @@ test "a tentative track that's dropped uses up no number" {
   expect tracker.next_id == 70
   tracker.set_next_id(1)
   _ = tracker.update(on_line([0.0]))
-  expect announced(tracker.update(on_line([0.0]))) == [1]
+  expect new_ids(tracker.update(on_line([0.0]))) == [1]
 }
 
 expect "{BadId { id: -1 }}"

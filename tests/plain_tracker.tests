@@ -5,6 +5,7 @@
 
 import blobs { BadId, BadPoint, BadTime, Frame, History, Point, Settings, Summary, Track, Tracker }
 import random
+import ./helpers { is_close }
 
 // `smoothed` is where the track was taken to be, just after this detection.
 data Hit { frame: Size, time: Int, index: Size, point: Point, smoothed: Point }
@@ -172,10 +173,6 @@ fn PlainTracker.set_next_id(edit self, id: Int) -> Bool {
 }
 
 // The two fit their lines in different ways, which round differently.
-const tolerance = 1e-6
-
-fn is_close(a: Point, b: Point) -> Bool { (a - b).length() < tolerance }
-
 fn expect_same_tracks(tracks: [Track], plain_tracks: [Track]) {
   expect tracks.size == plain_tracks.size
   for at, track in tracks {
@@ -192,7 +189,7 @@ fn expect_same_summaries(summaries: [Summary], plain_summaries: [Summary]) {
     expect history
       == History { ..plain, last_position: history.last_position, path_length: history.path_length }
     expect is_close(history.last_position, plain.last_position)
-    expect history.path_length.is_near(plain.path_length, tolerance)
+    expect history.path_length.is_near(plain.path_length, 1e-6)
   }
 }
 

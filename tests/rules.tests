@@ -1,7 +1,8 @@
 // Checks the rules from outside, on generated input, using only what a user can see.
 
-import blobs { Frame, Point, Settings, Summary, Track, Tracker }
+import blobs { Frame, History, Point, Settings, Summary, Track, Tracker }
 import random
+import ./helpers { ids_of, lattice_points, lattice_settings }
 
 // The plain version of one still blob's life. It returns the identifier that's reported in each
 // frame, or 0 for none.
@@ -45,8 +46,7 @@ test "in a jostling crowd, each frame follows from the one before" (seed: Int) {
   var tracker = Tracker.new(Settings { max_distance: 4.0, min_hits: 1, max_hidden_frames: 2 })
   var live = Map<Int, Track>(), hits = Map<Int, List<(Int, Point)>>()
   for number in 0..15 {
-    points =
-      List.filled_by(rng.below(8), _ => Point { x: F64(rng.below(15)), y: F64(rng.below(4)) })
+    points = lattice_points(edit rng)
     frame = tracker.update(points)
     expect frame.tracks.filter_map(track => track.detection.map(index => Int(index))).sorted()
       == List.filled_by(points.size, index => index)
@@ -63,17 +63,17 @@ test "in a jostling crowd, each frame follows from the one before" (seed: Int) {
     for summary in frame.ended { expect summary.history == history_of(hits[summary.id]) }
 
     missing = live.keys().filter(id => not frame.tracks.any(track => track.id == id))
-    expect frame.ended.map(summary => Int(summary.id)) == missing
+    expect ids_of(frame.ended) == missing
     live = Map.of(frame.tracks, track => (Int(track.id), track))
   }
 }
 
-fn history_of(hits: [(Int, Point)]) -> blobs.History {
+fn history_of(hits: [(Int, Point)]) -> History {
   (first_frame, first_position) = hits[0]
   (last_frame, last_position) = hits[hits.size - 1]
   var path_length = 0.0
   for at in 1..hits.size { path_length += (hits[at].1 - hits[at - 1].1).length() }
-  blobs.History {
+  History {
     first_frame,
     last_frame,
     first_time: first_frame,
@@ -85,28 +85,15 @@ fn history_of(hits: [(Int, Point)]) -> blobs.History {
   }
 }
 
-const timed = Settings {
-  max_distance: 4.0,
-  min_hits: 1,
-  max_hidden_time: 6,
-  base_distance: 1.0,
-  stray_speed: 0.5,
-}
-
-// Whole numbers give many ties, and many points exactly at a limit.
-fn lattice_points(edit rng: random.Rng) -> List<Point> {
-  List.filled_by(rng.below(8), _ => Point { x: F64(rng.below(15)), y: F64(rng.below(4)) })
-}
-
 test "no track takes a point beyond its own limit, and each ends just when it's due" (seed: Int) {
-  var rng = random.new(seed), tracker = Tracker.new(Settings { ..timed, max_hidden_frames: 99 })
+  var rng = random.new(seed)
+  var tracker = Tracker.new(Settings { ..lattice_settings, max_hidden_frames: 99 })
   var live = Map<Int, Track>(), seen_at = Map<Int, Int>(), time = 0
   for _ in 0..30 {
     (elapsed, points) = (1 + rng.below(7), lattice_points(edit rng))
     time += elapsed
     frame = tracker.update_at(time, points)
-    expect frame.ended.map(summary => Int(summary.id))
-      == live.keys().filter(id => time - seen_at[id] > 6)
+    expect ids_of(frame.ended) == live.keys().filter(id => time - seen_at[id] > 6)
 
     for track in frame.tracks {
       index = track.detection else continue
@@ -132,7 +119,12 @@ fn shifted(summaries: [Summary], shift: Int) -> List<Summary> {
 test "adding the same amount to every time changes nothing but the times" (seed: Int) {
   var rng = random.new(seed), time = 0
   shift = each(1, 1_800_000_000_000_000_001, 3_999_999_999_999_999_000)
-  settings = Settings { ..timed, min_hits: 1 + rng.below(3), stickiness: F64(rng.below(3)) }
+  settings = Settings {
+    ..lattice_settings,
+    min_hits: 1 + rng.below(3),
+    stickiness: F64(rng.below(3)),
+  }
+
   var early = Tracker.new(settings), late = Tracker.new(settings)
   for number in 0..30 {
     points = lattice_points(edit rng)
@@ -162,7 +154,12 @@ fn renamed(summaries: [Summary], names: Map<Int, Int>) -> List<Summary> {
 // it.
 test "setting numbers only renames later tracks, and never reuses an identifier" (seed: Int) {
   var rng = random.new(seed), names = Map<Int, Int>()
-  settings = Settings { ..timed, min_hits: 1 + rng.below(3), stickiness: F64(rng.below(3)) }
+  settings = Settings {
+    ..lattice_settings,
+    min_hits: 1 + rng.below(3),
+    stickiness: F64(rng.below(3)),
+  }
+
   var untouched = Tracker.new(settings), tracker = Tracker.new(settings), time = 0
   for _ in 0..30 {
     while rng.chance(0.4) {

@@ -2,11 +2,12 @@
 
 import blobs { Point, Settings, Tracker }
 import random
+import ./helpers { noise }
 
-// Each blob goes round a circle of its own, in a row with the others. A detection is off by `noise`
-// on each axis, is lost with the chance `dropout`, and has a false one beside it with the chance
-// `echo`.
-data Scene { noise: F64 = 1.0, dropout: F64 = 0.0, echo: F64 = 0.0 }
+// Each blob goes round a circle of its own, in a row with the others. A detection is off by
+// `jitter` on each axis, is lost with the chance `dropout`, and has a false one beside it with the
+// chance `echo`.
+data Scene { jitter: F64 = 1.0, dropout: F64 = 0.0, echo: F64 = 0.0 }
 
 // `switches` counts the times that a blob's identifier changed, and `error` is the root mean square
 // of how far the reported positions were from the truth, on each axis.
@@ -20,18 +21,14 @@ fn true_position(blob: Int, frame: Int) -> Point {
   Point { x: 150.0 * F64(blob) + 40.0 * angle.cos(), y: 40.0 * angle.sin() }
 }
 
-fn jitter(edit rng: random.Rng, size: F64) -> Point {
-  Point { x: rng.normal(), y: rng.normal() } * size
-}
-
 // Returns each point with the blob that it came from.
 fn detect(scene: Scene, frame: Int, edit rng: random.Rng) -> List<(Point, Int)> {
   var found = List<(Point, Int)>()
   for blob in 0..blob_count {
     if rng.chance(scene.dropout) { continue }
     truth = true_position(blob, frame)
-    found.push((truth + jitter(edit rng, scene.noise), blob))
-    if frame > 10 and rng.chance(scene.echo) { found.push((truth + jitter(edit rng, 2.0), blob)) }
+    found.push((truth + noise(edit rng, scene.jitter), blob))
+    if frame > 10 and rng.chance(scene.echo) { found.push((truth + noise(edit rng, 2.0), blob)) }
   }
 
   rng.shuffle(edit found)
@@ -56,36 +53,36 @@ fn score(scene: Scene, settings: Settings) -> Score {
   Score { announced, switches, error: (squared_error / F64(samples)).sqrt() }
 }
 
-const usual = Settings { max_distance: 20.0 }
+const roomy = Settings { max_distance: 20.0 }
 
 test "every blob keeps one identifier through noise and dropouts" {
-  outcome = score(Scene { dropout: each(0.0, 0.1) }, usual)
+  outcome = score(Scene { dropout: each(0.0, 0.1) }, roomy)
   expect outcome.announced == blob_count and outcome.switches == 0
 }
 
 test "a false detection beside a blob doesn't take over its identity" {
-  outcome = score(Scene { echo: 0.02 }, usual)
+  outcome = score(Scene { echo: 0.02 }, roomy)
   expect outcome.announced == blob_count and outcome.switches == 0
 }
 
 test "the reported positions are closer to the truth than the detections" {
-  expect score(Scene {}, Settings { ..usual, smoothing: 0.0 }).error.is_near(1.0, 0.03)
-  expect score(Scene {}, usual).error < 0.85
-  expect score(Scene {}, Settings { ..usual, smoothing: 0.8 }).error < 0.7
+  expect score(Scene {}, Settings { ..roomy, smoothing: 0.0 }).error.is_near(1.0, 0.03)
+  expect score(Scene {}, roomy).error < 0.85
+  expect score(Scene {}, Settings { ..roomy, smoothing: 0.8 }).error < 0.7
 }
 
 // How many identifiers 300 parts get, on a belt that moves 30 in each frame of 33 ms, if the camera
 // drops one frame in ten. Times are in nanoseconds since 1970.
-fn belt_identifiers(is_timed: Bool) -> Int {
+fn identifiers_with_dropped_frames(is_timed: Bool) -> Int {
   period = 33_000_000
   speed = if is_timed { 30.0 / F64(period) } else { 30.0 }
-  var tracker = Tracker.new(Settings { ..usual, initial_velocity: Point { x: speed, y: 0.0 } })
+  var tracker = Tracker.new(Settings { ..roomy, initial_velocity: Point { x: speed, y: 0.0 } })
   var rng = random.new(1), count = 0
   for frame in 0..1000 {
     if rng.chance(0.1) { continue }
     along = List.filled_by(300, part => 30.0 * F64(frame) - 90.0 * F64(part))
     points =
-      along.filter(x => 0.0 <= x < 600.0).map(x => Point { x, y: 0.0 } + jitter(edit rng, 1.0))
+      along.filter(x => 0.0 <= x < 600.0).map(x => Point { x, y: 0.0 } + noise(edit rng, 1.0))
     time = 1_800_000_000_000_000_000 + period * frame
     report = if is_timed { tracker.update_at(time, points) } else { tracker.update(points) }
     count += report.tracks.count(track => track.is_new)
@@ -95,5 +92,6 @@ fn belt_identifiers(is_timed: Bool) -> Int {
 }
 
 test "each part on a belt keeps one identifier through dropped frames, if they have times" {
-  expect belt_identifiers(true) == 300 and belt_identifiers(false) > 600
+  expect identifiers_with_dropped_frames(true) == 300
+    and identifiers_with_dropped_frames(false) > 600
 }

@@ -1,24 +1,11 @@
 // What `stickiness` does when blobs merge, and what it leaves alone. The limit is 10 and `min_hits`
 // is 1, unless a test says otherwise.
 
-import blobs { Frame, Point, Settings, Tracker }
+import blobs { Frame, Settings }
 import random
+import ./helpers { eager, ids_of, play, takers }
 
-fn sticky(stickiness: F64) -> Settings { Settings { max_distance: 10.0, min_hits: 1, stickiness } }
-
-// Each list is the x of one frame's points.
-fn play(settings: Settings, frames: [List<F64>]) -> List<Frame> {
-  var tracker = Tracker.new(settings)
-  frames.map(xs => tracker.update(xs.map(x => Point { x, y: 0.0 })))
-}
-
-// The identifiers of the tracks that took a point, in the order of the points.
-fn takers(frame: Frame) -> List<Int> {
-  frame.tracks
-    .filter(track => track.detection is not none)
-    .sorted_by(track => track.detection else 0)
-    .map(track => Int(track.id))
-}
+fn sticky(stickiness: F64) -> Settings { Settings { ..eager, stickiness } }
 
 fn last_takers(settings: Settings, frames: [List<F64>]) -> List<Int> {
   takers(play(settings, frames)[frames.size - 1])
@@ -36,7 +23,7 @@ test "a merged blob keeps one identifier, and the spare track ends" {
   for frame in frames[10..15] { expect frame.tracks.map(track => Int(track.id)) == [1, 2] }
   for frame in frames[15..] { expect frame.tracks.size == 1 }
 
-  expect frames[15].ended.map(summary => Int(summary.id)) == [2]
+  expect ids_of(frames[15].ended) == [2]
   history = frames[15].ended[0].history
   expect history.first_frame == 0 and history.last_frame == 9 and history.hits == 10
 }
