@@ -1,7 +1,19 @@
 // Runs frames that are too large for an ordinary test, and checks every identifier.
 
-import blobs { Frame, Point, Settings, Tracker }
+import blobs { Frame, Point, Settings, Track, Tracker }
 import random
+
+// There are `count` tracks, and they took the points in the order of their identifiers.
+fn are_in_order(tracks: [Track], count: Size, first_id: Int = 1) -> Bool {
+  tracks.size == count and tracks.all(track => track.detection == track.id - first_id)
+}
+
+// Each track took the point with its own index, and none is new or has ended.
+fn is_unchanged(frame: Frame, blob_count: Size) -> Bool {
+  are_in_order(frame.tracks, blob_count)
+    and frame.ended.is_empty()
+    and frame.tracks.all(track => not track.is_new)
+}
 
 // The parts are closer together than the distance limit, so each competes with its neighbors. In
 // each frame one leaves the end of the belt, and another arrives.
@@ -15,11 +27,9 @@ fn follow_long_belt(part_count: Size) {
 
   points = List.filled_by(part_count, slot => Point { x: 0.0, y: 10.0 * F64(slot) })
   for number in 0..4 {
-    tracks = tracker.update(points).tracks
-    is_right = tracks.size == part_count
-      and tracks.all(track => track.detection is some(slot) and track.id == slot + number + 1)
-
-    if not is_right { panic("a part on the belt has the wrong identifier") }
+    if not are_in_order(tracker.update(points).tracks, part_count, first_id: number + 1) {
+      panic("a part on the belt has the wrong identifier")
+    }
   }
 }
 
@@ -40,8 +50,7 @@ fn follow_jolt(blob_count: Size) {
   var tracker = Tracker.new(Settings { max_distance: 1e5, min_hits: 1 })
   for start in [0, blob_count] {
     points = List.filled_by(blob_count, at => Point { x: F64(start + at), y: 0.0 })
-    tracks = tracker.update(points).tracks
-    if tracks.size != blob_count or tracks.any(track => track.detection != track.id - 1) {
+    if not are_in_order(tracker.update(points).tracks, blob_count) {
       panic("a blob lost its place in the row")
     }
   }
@@ -55,11 +64,9 @@ fn follow_nudge(blob_count: Size) {
   _ = tracker.update(before)
 
   started = Clock.monotonic()
-  tracks = tracker.update(before.map(point => Point { x: point.x + 5.00001, y: 0.0 })).tracks
+  frame = tracker.update(before.map(point => Point { x: point.x + 5.00001, y: 0.0 }))
   if Clock.monotonic() - started > 5s { panic("a nudged row stalled the tracker") }
-  if tracks.size != blob_count or tracks.any(track => track.detection != track.id - 1) {
-    panic("a blob lost its place in the nudged row")
-  }
+  if not is_unchanged(frame, blob_count) { panic("a blob lost its place in the nudged row") }
 }
 
 // A row of pairs all merge, and each point then jitters between its two tracks. The far blob makes
@@ -74,7 +81,7 @@ fn follow_pinches(pair_count: Size, max_distance: F64) {
   for number in 0..6 {
     points = row_at.map(y => Point { x: 0.5 + F64(number % 2), y }) + [far]
     tracks = tracker.update(points).tracks
-    is_right = tracks[..points.size].all(track => track.detection == track.id - 1)
+    is_right = are_in_order(tracks[..points.size], points.size)
       and tracks.size == points.size + if number < 5 { pair_count } else { 0 }
     if not is_right { panic("a merged blob didn't keep one identifier") }
   }
@@ -146,13 +153,6 @@ fn follow_tube(blob_count: Size, seen_every: Size, is_upright: Bool) -> Duration
   }
 
   Clock.monotonic() - started
-}
-
-// Each track took the point with its own index, and none is new or has ended.
-fn is_unchanged(frame: Frame, blob_count: Size) -> Bool {
-  frame.tracks.size == blob_count
-    and frame.ended.is_empty()
-    and frame.tracks.all(track => track.detection == track.id - 1 and not track.is_new)
 }
 
 fn compare_tubes(blob_count: Size, seen_every: Size) {
