@@ -4,13 +4,13 @@
 
 import blobs { Frame, Point, Settings, Tracker }
 import random
-import ./helpers { any_direction, any_scale, ids_of, noise, play, takers }
+import ./helpers { any_direction, any_scale, noise, play, takers }
 
 fn ids_from(first: Int, count: Size) -> List<Int> { List.filled_by(count, at => first + at) }
 
 // `wide` would find a long-hidden blob, and `seen_limit` is the own limit of a track that was just
 // seen.
-fn advised_max_distance(wide: F64, seen_limit: F64, clearance: F64) -> F64 {
+pub fn advised_max_distance(wide: F64, seen_limit: F64, clearance: F64) -> F64 {
   if seen_limit < clearance { wide } else { 0.99 * clearance }
 }
 
@@ -99,12 +99,14 @@ test "with the advised max_distance, the parts that stay in any row keep their i
 }
 
 // In all that follows, `jitter` is the standard deviation on each axis.
-fn advised_base_distance(jitter: F64, smoothing: F64 = 0.5, min_hits: Int = 3) -> F64 {
+pub fn advised_base_distance(jitter: F64, smoothing: F64 = 0.5, min_hits: Int = 3) -> F64 {
   jitter * if smoothing < 0.5 or min_hits < 3 { 15.0 } else { 10.0 }
 }
 
 // For blobs that keep to `initial_velocity`, but drop out or come in uneven frames.
-fn advised_stray_speed(jitter: F64, shortest_gap: Int) -> F64 { 5.0 * jitter / F64(shortest_gap) }
+pub fn advised_stray_speed(jitter: F64, shortest_gap: Int) -> F64 {
+  5.0 * jitter / F64(shortest_gap)
+}
 
 // How many identifiers some parts get, side by side on a belt that moves at `initial_velocity`.
 // Their jitter is 1.
@@ -173,118 +175,16 @@ test "with the advised base_distance and stray_speed, jitter splits no track in 
   expect count == places.size
 }
 
-fn advised_stickiness(jump: F64, step: F64, jitter: F64, smoothing: F64 = 0.5) -> F64 {
+pub fn advised_stickiness(jump: F64, step: F64, jitter: F64, smoothing: F64 = 0.5) -> F64 {
   jump + step + jitter * if smoothing < 0.5 { 10.0 } else { 5.0 }
 }
 
 // The least for `max_distance`, and for `base_distance` if that's set.
-fn advised_merge_limit(stickiness: F64, smoothing: F64) -> F64 {
+pub fn advised_merge_limit(stickiness: F64, smoothing: F64) -> F64 {
   stickiness * if smoothing > 0.5 { 2.0 } else { 4.0 / 3.0 }
 }
 
-// Two fingers close by `step` each in every frame, and are last seen `jump` either side of the
-// origin, after `frames_apart` frames. Then there's one point at the origin for 30 frames.
-data Pinch { jump: Point, step: Point, frames_apart: Int, jitter: F64 }
-
-fn keeps_one_identifier(settings: Settings, pinch: Pinch, edit rng: random.Rng) -> Bool {
-  var tracker = Tracker.new(settings)
-  for frames_left in reverse 0..pinch.frames_apart {
-    place = pinch.jump + pinch.step * F64(frames_left)
-    _ = tracker.update([-1.0, 1.0].map(side => place * side + noise(edit rng, pinch.jitter)))
-  }
-
-  ids = List.filled_by(30, _ => takers(tracker.update([noise(edit rng, pinch.jitter)])))
-  ids.all(each => each == [1]) or ids.all(each => each == [2])
-}
-
-test "with the advised stickiness, a point keeps one identifier after a moving pinch" {
-  (jump, step) = (Point { x: 6.0, y: 0.0 }, Point { x: 2.0, y: 0.0 })
-  pinch = Pinch { jump, step, frames_apart: 8, jitter: 0.5 }
-  settings = Settings { max_distance: 15.0, stickiness: advised_stickiness(6.0, 2.0, 0.5) }
-  var rng = random.new(1)
-  kept = List.filled_by(200, _ => keeps_one_identifier(settings, pinch, edit rng))
-  expect kept.count(each => each) == 200
-}
-
-const closing: List<List<F64>> = [[-10.0, 10.0], [-8.0, 8.0], [-6.0, 6.0]]
-
-test "too little stickiness lets the hidden track take the point as it coasts through" {
-  merged = closing + List<List<F64>>.filled(8, [-0.1])
-  frames = play(Settings { max_distance: 15.0, min_hits: 1, stickiness: 5.0 }, merged)
-  expect frames[3..].flat_map(takers) == [1; 8]
-  expect ids_of(frames[8].ended) == [2]
-
-  slipping = play(Settings { max_distance: 15.0, min_hits: 1, stickiness: 2.5 }, merged)
-  expect slipping[3..].flat_map(takers) == [1, 1, 2, 2, 2, 2, 2, 2]
-}
-
-test "a frame without the merged point can change its identifier, whatever the stickiness" {
-  settings = Settings { max_distance: 15.0, min_hits: 1, stickiness: each(10.5, 15.0) }
-  frames = play(settings, closing + [[-0.1], [], [-0.1], [-0.1]])
-  expect frames[3..].flat_map(takers) == [1, 2, 2]
-}
-
-// A change of identifier is rare but always possible, so the seeds are fixed.
-test "with the advised stickiness, a point keeps one identifier after a drawn pinch" {
-  var rng = random.new(each(0..500))
-  (scale, direction) = (any_scale(edit rng), any_direction(edit rng))
-  (jump, speed) = (10.0 * scale * rng.float(), 5.0 * scale * F64(rng.below(2)) * rng.float())
-  (jitter, smoothing) = (scale * rng.float(), F64(rng.below(4)) / 4.0)
-  stickiness = advised_stickiness(jump, speed, jitter, smoothing)
-  limit = advised_merge_limit(stickiness, smoothing)
-  (max_distance, base_distance) = (each(limit, 10.0 * limit), each(none, some(limit)))
-  settings = Settings { max_distance, smoothing, stickiness, base_distance }
-  frames_apart = rng.between(3, 20)
-  pinch = Pinch { jump: direction * jump, step: direction * speed, frames_apart, jitter }
-  expect keeps_one_identifier(settings, pinch, edit rng)
-}
-
 // For blobs that can merge before they're announced.
-fn advised_recent_frames(min_hits: Int, blob_count: Int) -> Int { blob_count * (min_hits - 1) + 1 }
-
-// Two blobs merge after one frame, and the point then jitters from side to side.
-fn early_merge(min_hits: Int, recent_frames: Int, stickiness: F64) -> List<Frame> {
-  xs = List<List<F64>>.filled_by(1000, at => [[0.4, 1.6][at % 2]])
-  play(Settings { max_distance: 10.0, min_hits, recent_frames, stickiness }, [[0.0, 2.0]] + xs)
-}
-
-test "with the advised recent_frames, a blob that merges before it's announced gets an identifier" {
-  frames = early_merge(4, advised_recent_frames(4, 2), 3.0)
-  expect frames[7..].all(frame => takers(frame) == [1] and frame.tracks.size == 1)
-}
-
-test "a blob that merges early is announced after three hits in five frames" {
-  frames = early_merge(3, 5, 3.0)
-  expect frames[..3].all(frame => frame.tracks.is_empty()) and frames[3].tracks[0].is_new
-  expect frames[3..].all(frame => takers(frame) == [1] and frame.tracks.size == 1)
-}
-
-test "two tentative tracks can share five frames' hits so that neither gets four" {
-  expect early_merge(4, 5, each(0.0, 3.0, 10.0)).all(frame => frame.tracks.is_empty())
-}
-
-// The point goes either round the blobs' places in turn, which shares the hits evenly, or at
-// random.
-test "with the advised recent_frames, any blobs that merge early get one identifier in time" (
-  seed: Int,
-) {
-  var rng = random.new(seed)
-  (blob_count, min_hits, is_in_turn) = (rng.between(2, 4), rng.between(2, 8), rng.chance(0.5))
-  recent_frames = advised_recent_frames(min_hits, blob_count)
-  var tracker = Tracker.new(Settings {
-    max_distance: 20.0,
-    min_hits,
-    recent_frames,
-    max_hidden_frames: rng.below(10),
-    smoothing: rng.float(),
-    stickiness: 20.0 * rng.float(),
-  })
-
-  places = List.filled_by(blob_count, _ => any_direction(edit rng))
-  for _ in 0..rng.between(1, min_hits - 1) { _ = tracker.update(places) }
-  for number in 1..=3 * recent_frames {
-    place = places[if is_in_turn { number % blob_count } else { rng.below(blob_count) }]
-    frame = tracker.update([place + any_direction(edit rng) * 0.2 * rng.float()])
-    if number >= recent_frames { expect takers(frame) == [1] and frame.tracks.size == 1 }
-  }
+pub fn advised_recent_frames(min_hits: Int, blob_count: Int) -> Int {
+  blob_count * (min_hits - 1) + 1
 }

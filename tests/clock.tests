@@ -127,12 +127,6 @@ test "hits and misses are counted in frames, however far apart" {
   expect frames[2].tracks[0].hidden_frames == 1 and frames[3].ended.size == 1
 }
 
-test "a track that took a point in the previous frame is sticky, however long ago" {
-  settings = Settings { ..eager, stickiness: 3.0 }
-  frame = last_frame(settings, [(0, [0.0, 6.0]), (1, [0.0]), (latest, [3.7])])
-  expect pairs(frame) == [(1, 0), (2, none)]
-}
-
 const brief = Settings { ..eager, max_hidden_time: 50 }
 
 test "a track lasts for exactly max_hidden_time after its last detection" {
