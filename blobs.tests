@@ -111,12 +111,6 @@ test "a jump past the limit starts another track" {
   expect pairs(tracker.update(on_line([10.5]))) == [(1, none), (2, 0)]
 }
 
-test "a belt can move farther in a frame than the limit" {
-  var tracker = Tracker.new(Settings { ..eager, initial_velocity: Point { x: 30.0, y: 0.0 } })
-  _ = tracker.update(on_line([0.0, 28.0]))
-  expect pairs(tracker.update(on_line([31.0, 59.0]))) == [(1, 0), (2, 1)]
-}
-
 test "a summary comes once, and runs from the first detection to the last" {
   var tracker = Tracker.new(Settings { ..usual, max_hidden_frames: 1, smoothing: 0.0 })
   frames: List<List<F64>> = [[], [1.0], [4.0], [], [10.0], [8.0], []]

@@ -1,4 +1,4 @@
-// What several files of tests share. Nothing here does any tracking of its own.
+// What several files of tests share.
 
 import blobs { Frame, Point, Settings, Summary, Tracker }
 import math { tau }
@@ -76,4 +76,25 @@ pub const lattice_settings = Settings {
   max_hidden_time: 6,
   base_distance: 1.0,
   stray_speed: 0.5,
+}
+
+// How many identifiers some blobs get, side by side, as they move at `initial_velocity`. Their
+// jitter is 1.
+pub fn identifiers_under_jitter(
+  settings: Settings,
+  blob_count: Size,
+  frame_count: Int,
+  seed: Int,
+) -> Int {
+  var tracker = Tracker.new(settings), rng = random.new(seed), count = 0
+  for number in 0..frame_count {
+    moved = settings.initial_velocity * F64(number)
+    points = List.filled_by(blob_count, at => {
+      Point { x: 0.0, y: 100.0 * F64(at) } + moved + noise(edit rng, 1.0)
+    })
+
+    count += tracker.update(points).tracks.count(track => track.is_new)
+  }
+
+  count
 }

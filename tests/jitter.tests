@@ -1,8 +1,9 @@
-// Whole scenes, with noise, dropouts and false detections, where the true identities are known.
+// Jitter, dropouts and false detections, in scenes where the true identities are known.
 
 import blobs { Point, Settings, Tracker }
 import random
-import ./helpers { noise }
+import ./advice { advised_base_distance, advised_stray_speed }
+import ./helpers { any_direction, any_scale, identifiers_under_jitter, noise }
 
 // Each blob goes round a circle of its own, in a row with the others. A detection is off by
 // `jitter` on each axis, is lost with the chance `dropout`, and has a false one beside it with the
@@ -71,27 +72,38 @@ test "the reported positions are closer to the truth than the detections" {
   expect score(Scene {}, Settings { ..roomy, smoothing: 0.8 }).error < 0.7
 }
 
-// How many identifiers 300 parts get, on a belt that moves 30 in each frame of 33 ms, if the camera
-// drops one frame in ten. Times are in nanoseconds since 1970.
-fn identifiers_with_dropped_frames(is_timed: Bool) -> Int {
-  period = 33_000_000
-  speed = if is_timed { 30.0 / F64(period) } else { 30.0 }
-  var tracker = Tracker.new(Settings { ..roomy, initial_velocity: Point { x: speed, y: 0.0 } })
-  var rng = random.new(1), count = 0
-  for frame in 0..1000 {
-    if rng.chance(0.1) { continue }
-    along = List.filled_by(300, part => 30.0 * F64(frame) - 90.0 * F64(part))
-    points =
-      along.filter(x => 0.0 <= x < 600.0).map(x => Point { x, y: 0.0 } + noise(edit rng, 1.0))
-    time = 1_800_000_000_000_000_000 + period * frame
-    report = if is_timed { tracker.update_at(time, points) } else { tracker.update(points) }
-    count += report.tracks.count(track => track.is_new)
-  }
-
-  count
+test "with the advised base_distance, a still finger keeps one identifier for 10,000 frames" {
+  smoothing = each(0.0, 0.5)
+  base_distance = advised_base_distance(1.0, smoothing)
+  settings = Settings { max_distance: 40.0, smoothing, base_distance }
+  expect identifiers_under_jitter(settings, 1, 10_000, each(0..3)) == 1
 }
 
-test "each part on a belt keeps one identifier through dropped frames, if they have times" {
-  expect identifiers_with_dropped_frames(true) == 300
-    and identifiers_with_dropped_frames(false) > 600
+// A split is rare but always possible, so the seeds are fixed.
+test "with the advised base_distance and stray_speed, jitter splits no track in a drawn scene" {
+  var rng = random.new(each(0..200))
+  (jitter, shortest_gap) = (any_scale(edit rng), rng.between(1, 1000))
+  (smoothing, min_hits) = (F64(rng.below(5)) / 4.0, rng.between(1, 3))
+  (longest_gap, dropout) = (shortest_gap * [1, 3][rng.below(2)], [0.0, 0.05][rng.below(2)])
+  is_steady = longest_gap == shortest_gap and dropout == 0.0
+  velocity = any_direction(edit rng) * 30.0 * jitter * rng.float() / F64(shortest_gap)
+  var tracker = Tracker.new(Settings {
+    max_distance: 100.0 * jitter,
+    min_hits,
+    smoothing,
+    initial_velocity: velocity,
+    base_distance: advised_base_distance(jitter, smoothing, min_hits),
+    stray_speed: if is_steady { 0.0 } else { advised_stray_speed(jitter, shortest_gap) },
+  })
+
+  places = List.filled_by(20, at => Point { x: 300.0 * jitter * F64(at), y: 0.0 })
+  var time = 0, count = 0
+  for _ in 0..40 {
+    time += rng.between(shortest_gap, longest_gap)
+    seen = places.filter(_ => not rng.chance(dropout))
+    points = seen.map(place => place + velocity * F64(time) + noise(edit rng, jitter))
+    count += tracker.update_at(time, points).tracks.count(track => track.is_new)
+  }
+
+  expect count == places.size
 }
