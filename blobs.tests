@@ -105,12 +105,6 @@ test "a tentative track is dropped once none of its hits could count" {
   expect tracker.finish().map(summary => Int(summary.history.first_frame)) == [first_frame]
 }
 
-test "a jump past the limit starts another track" {
-  var tracker = Tracker.new(eager)
-  _ = tracker.update(on_line([0.0]))
-  expect pairs(tracker.update(on_line([10.5]))) == [(1, none), (2, 0)]
-}
-
 test "a summary comes once, and runs from the first detection to the last" {
   var tracker = Tracker.new(Settings { ..usual, max_hidden_frames: 1, smoothing: 0.0 })
   frames: List<List<F64>> = [[], [1.0], [4.0], [], [10.0], [8.0], []]

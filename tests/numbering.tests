@@ -1,8 +1,8 @@
-// Choosing the next track's number. The limit is 10 and `min_hits` is 1, unless a test says
-// otherwise.
+// Choosing the next track's number.
 
-import blobs { BadId, BadPoint, BadTime, Settings, Tracker }
-import ./helpers { eager, ids_of, new_ids, on_line }
+import blobs { BadId, BadPoint, BadTime, Frame, Settings, Summary, Track, Tracker }
+import random
+import ./helpers { eager, ids_of, lattice_points, lattice_settings, new_ids, on_line }
 
 const highest = 4_000_000_000_000_000_000
 
@@ -121,6 +121,48 @@ test "a tentative track that's dropped uses up no number" {
   tracker.set_next_id(1)
   _ = tracker.update(on_line([0.0]))
   expect new_ids(tracker.update(on_line([0.0]))) == [1]
+}
+
+fn renamed(summaries: [Summary], names: Map<Int, Int>) -> List<Summary> {
+  summaries.map(summary => Summary { ..summary, id: names[summary.id] })
+}
+
+// `names` gives each of the untouched tracker's identifiers the one that the other announced with
+// it.
+test "setting numbers only renames later tracks, and never reuses an identifier" (seed: Int) {
+  var rng = random.new(seed), names = Map<Int, Int>()
+  settings = Settings {
+    ..lattice_settings,
+    min_hits: 1 + rng.below(3),
+    stickiness: F64(rng.below(3)),
+  }
+
+  var untouched = Tracker.new(settings), tracker = Tracker.new(settings), time = 0
+  for _ in 0..30 {
+    while rng.chance(0.4) {
+      before = copy tracker
+      tracker.set_next_id(tracker.next_id + rng.below(41) - 20) catch _ { expect tracker == before }
+    }
+
+    if rng.chance(0.05) {
+      expect tracker.finish() == renamed(untouched.finish(), names)
+    }
+
+    time += 1 + rng.below(5)
+    points = lattice_points(edit rng)
+    (expected, frame) = (untouched.update_at(time, points), tracker.update_at(time, points))
+    expect frame.tracks.size == expected.tracks.size
+    for at, track in frame.tracks {
+      if not track.is_new { continue }
+      expect not names.values().has(track.id)
+      names[expected.tracks[at].id] = track.id
+    }
+
+    tracks = expected.tracks.map(track => Track { ..track, id: names[track.id] })
+    expect frame == Frame { ..expected, tracks, ended: renamed(expected.ended, names) }
+  }
+
+  expect tracker.finish() == renamed(untouched.finish(), names)
 }
 
 expect "{BadId { id: -1 }}"

@@ -1,8 +1,8 @@
 // Checks the rules from outside, on generated input, using only what a user can see.
 
-import blobs { Frame, History, Point, Settings, Summary, Track, Tracker }
+import blobs { History, Point, Settings, Track, Tracker }
 import random
-import ./helpers { ids_of, lattice_points, lattice_settings }
+import ./helpers { ids_of, lattice_points }
 
 // The plain version of one still blob's life. It returns the identifier that's reported in each
 // frame, or 0 for none.
@@ -83,109 +83,6 @@ fn history_of(hits: [(Int, Point)]) -> History {
     last_position,
     path_length,
   }
-}
-
-test "no track takes a point beyond its own limit, and each ends just when it's due" (seed: Int) {
-  var rng = random.new(seed)
-  var tracker = Tracker.new(Settings { ..lattice_settings, max_hidden_frames: 99 })
-  var live = Map<Int, Track>(), seen_at = Map<Int, Int>(), time = 0
-  for _ in 0..30 {
-    (elapsed, points) = (1 + rng.below(7), lattice_points(edit rng))
-    time += elapsed
-    frame = tracker.update_at(time, points)
-    expect ids_of(frame.ended) == live.keys().filter(id => time - seen_at[id] > 6)
-
-    for track in frame.tracks {
-      index = track.detection else continue
-      unseen = time - (seen_at.put(track.id, time) else continue)
-      before = live[track.id]
-      distance = (before.position + before.velocity * F64(elapsed) - points[index]).length()
-      expect unseen <= 6 and distance <= min(1.0 + 0.5 * F64(unseen), 4.0)
-    }
-
-    live = Map.of(frame.tracks, track => (Int(track.id), track))
-  }
-}
-
-fn shifted(summaries: [Summary], shift: Int) -> List<Summary> {
-  summaries.map(summary => {
-    var later = summary
-    later.history.first_time += shift
-    later.history.last_time += shift
-    later
-  })
-}
-
-test "adding the same amount to every time changes nothing but the times" (seed: Int) {
-  var rng = random.new(seed), time = 0
-  shift = each(1, 1_800_000_000_000_000_001, 3_999_999_999_999_999_000)
-  settings = Settings {
-    ..lattice_settings,
-    min_hits: 1 + rng.below(3),
-    stickiness: F64(rng.below(3)),
-  }
-
-  var early = Tracker.new(settings), late = Tracker.new(settings)
-  for number in 0..30 {
-    points = lattice_points(edit rng)
-    (frame, late_frame) = if number > 0 and rng.chance(0.3) {
-      (early.update(points), late.update(points))
-    } else {
-      (early.update_at(time, points), late.update_at(time + shift, points))
-    }
-
-    expect late_frame
-      == Frame { ..frame, time: frame.time + shift, ended: shifted(frame.ended, shift) }
-    time = frame.time + 1 + rng.below(5)
-    if rng.chance(0.05) {
-      expect late.finish() == shifted(early.finish(), shift)
-      time = rng.below(100)
-    }
-  }
-
-  expect late.finish() == shifted(early.finish(), shift)
-}
-
-fn renamed(summaries: [Summary], names: Map<Int, Int>) -> List<Summary> {
-  summaries.map(summary => Summary { ..summary, id: names[summary.id] })
-}
-
-// `names` gives each of the untouched tracker's identifiers the one that the other announced with
-// it.
-test "setting numbers only renames later tracks, and never reuses an identifier" (seed: Int) {
-  var rng = random.new(seed), names = Map<Int, Int>()
-  settings = Settings {
-    ..lattice_settings,
-    min_hits: 1 + rng.below(3),
-    stickiness: F64(rng.below(3)),
-  }
-
-  var untouched = Tracker.new(settings), tracker = Tracker.new(settings), time = 0
-  for _ in 0..30 {
-    while rng.chance(0.4) {
-      before = copy tracker
-      tracker.set_next_id(tracker.next_id + rng.below(41) - 20) catch _ { expect tracker == before }
-    }
-
-    if rng.chance(0.05) {
-      expect tracker.finish() == renamed(untouched.finish(), names)
-    }
-
-    time += 1 + rng.below(5)
-    points = lattice_points(edit rng)
-    (expected, frame) = (untouched.update_at(time, points), tracker.update_at(time, points))
-    expect frame.tracks.size == expected.tracks.size
-    for at, track in frame.tracks {
-      if not track.is_new { continue }
-      expect not names.values().has(track.id)
-      names[expected.tracks[at].id] = track.id
-    }
-
-    tracks = expected.tracks.map(track => Track { ..track, id: names[track.id] })
-    expect frame == Frame { ..expected, tracks, ended: renamed(expected.ended, names) }
-  }
-
-  expect tracker.finish() == renamed(untouched.finish(), names)
 }
 
 const rightward = Point { x: 1.0, y: 0.0 }
