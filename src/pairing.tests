@@ -81,7 +81,7 @@ test "a track that's right on its point loses it if that lowers the total" {
   expect pair(predicted_at([0.0, 8.0]), on_line([8.0, 16.0]), 7.0) == [none, 0]
 }
 
-test "a row doesn't shift along when one point leaves and another arrives" {
+test "with a limit near its spacing, a row stays put when one point leaves and another arrives" {
   predictions = predicted_at([0.0, 8.0, 16.0, 24.0])
   expect pair(predictions, on_line([8.0, 16.0, 24.0, 32.0]), 10.0) == [none, 0, 1, 2]
 }

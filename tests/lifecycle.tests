@@ -20,7 +20,7 @@ fn timeline(settings: Settings, marks: Str) -> Text {
   shown
 }
 
-test "a track is announced after three hits in five frames" {
+test "by default, a track is announced after three hits in five frames" {
   expect timeline(usual, "xxxx") == "..11"
   expect timeline(usual, "x.x.x") == "....1"
   expect timeline(usual, "xx..x") == "....1"
@@ -35,7 +35,7 @@ test "hits can be counted over any number of frames" {
   expect timeline(settings, "x" + ".".repeat(99) + "x").ends_with("..")
 }
 
-test "a hidden track lasts for its limit, and its identifier isn't used again" {
+test "a hidden track lasts for max_hidden_frames, and its identifier isn't used again" {
   expect timeline(Settings { ..eager, max_hidden_frames: 2 }, "x..x...x") == "1hh1hh.2"
   expect timeline(Settings { ..eager, max_hidden_frames: 0 }, "xx.x.x") == "11.2.3"
   expect timeline(Settings { ..usual, max_hidden_frames: 0 }, "xx.xxx") == ".....1"

@@ -20,7 +20,7 @@ fn still_pinch(stickiness: F64) -> List<Frame> {
   play(Settings { ..sticky(stickiness), min_hits: 3 }, xs)
 }
 
-test "a merged blob keeps one identifier, and the spare track ends" {
+test "with stickiness, a merged blob keeps one identifier, and the spare track ends" {
   frames = still_pinch(3.0)
   for frame in frames[10..] { expect takers(frame) == [1] }
   for frame in frames[10..15] { expect frame.tracks.map(track => Int(track.id)) == [1, 2] }
@@ -167,7 +167,7 @@ test "with the advised recent_frames, a blob that merges before it's announced g
   expect frames[7..].all(frame => takers(frame) == [1] and frame.tracks.size == 1)
 }
 
-test "a blob that merges early is announced after three hits in five frames" {
+test "the default three hits in five frames announce a blob that merges early" {
   frames = early_merge(3, 5, 3.0)
   expect frames[..3].all(frame => frame.tracks.is_empty()) and frames[3].tracks[0].is_new
   expect frames[3..].all(frame => takers(frame) == [1] and frame.tracks.size == 1)

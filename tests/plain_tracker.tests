@@ -269,19 +269,19 @@ fn compare_runs(edit rng: random.Rng, settings: Settings, timed: F64, renumbered
   expect_same_summaries(tracker.finish(), plain.finish())
 }
 
-test "it reports just what the plain tracker does" (seed: Int) {
+test "a tracker reports just what the plain one does" (seed: Int) {
   var rng = random.new(seed)
   settings = random_settings(edit rng, each(0.0, 0.4, 1.0))
   compare_runs(edit rng, settings, each(0.0, 0.7))
 }
 
-test "it still does when tracks end by time" (seed: Int) {
+test "a tracker agrees with the plain one when tracks end by time" (seed: Int) {
   var rng = random.new(seed), settings = random_settings(edit rng, each(0.0, 0.4, 1.0))
   settings.max_hidden_time = 1 + rng.below(8)
   compare_runs(edit rng, settings, each(0.0, 0.7))
 }
 
-test "it still does when each track has its own limit" (seed: Int) {
+test "a tracker agrees with the plain one when each track has its own limit" (seed: Int) {
   var rng = random.new(seed), settings = random_settings(edit rng, each(0.0, 0.4, 1.0))
   if rng.chance(0.5) { settings.max_hidden_time = 1 + rng.below(8) }
   if rng.chance(0.9) {
@@ -292,7 +292,7 @@ test "it still does when each track has its own limit" (seed: Int) {
   compare_runs(edit rng, settings, each(0.0, 0.7))
 }
 
-test "it still does when the next track's number is set" (seed: Int) {
+test "a tracker agrees with the plain one when the next track's number is set" (seed: Int) {
   var rng = random.new(seed), settings = random_settings(edit rng, each(0.0, 0.4))
   if rng.chance(0.5) { settings.max_hidden_time = 1 + rng.below(8) }
   compare_runs(edit rng, settings, each(0.0, 0.7), renumbered: 0.3)
